@@ -3,8 +3,13 @@ import json { Json }
 import scan
 import unicode
 import ./clay { Clay }
+import ./form { Form }
+import ./units { Percent }
 
-pub data Studio { clays: List<Clay> }
+pub type Tolerance = Percent where 0.01 <= it <= 50
+pub type Forms = List<Form> where it.size > 0, "needs at least one form"
+
+pub data Studio { clays: List<Clay>, forms: Forms, tolerance_percent: Tolerance = 2 }
 
 Studio is Json
 
@@ -14,12 +19,25 @@ pub data Mistake { message: Text }
 pub fn read(text: Str) -> Studio {
   studio = json.decode_strict<Studio>(text) catch e { fail Mistake { message: describe(e, text) } }
   refuse_repeats("clay", studio.clays.map(clay => clay.name))
+  refuse_repeats("form", studio.forms.map(form => form.name))
+  for form in studio.forms { refuse_repeats_in(form) }
   studio
 }
 
+// Returns the clays that a form is made in, in the form's order.
+pub fn Studio.clays_for(self, form: Form) -> List<Clay> {
+  form.clays.map(name => {
+    key = unicode.name_key(name)
+    @clays.first_where(clay => unicode.name_key(clay.name) == key)
+      else fail Mistake { message: "{form.name}: no clay is named \"{name}\"" }
+  })
+}
+
 fn describe(problem: json.Error, text: Str) -> Text {
-  offset = problem.offset else return "{problem}"
-  "line {scan.position(text, offset).line}: {problem}"
+  message = "{problem}"
+  offset = problem.offset else return message
+  place = "line {scan.position(text, offset).line}"
+  if message.contains(place) { message } else { "{place}: {message}" }
 }
 
 fn refuse_repeats(noun: Str, names: [Text]) {
@@ -28,5 +46,15 @@ fn refuse_repeats(noun: Str, names: [Text]) {
     if not seen.add(unicode.name_key(name)) {
       fail Mistake { message: "more than one {noun} is named \"{name}\"" }
     }
+  }
+}
+
+fn refuse_repeats_in(form: Form) {
+  if Set.of(form.clays.map(name => unicode.name_key(name))).size < form.clays.size {
+    fail Mistake { message: "{form.name}: a clay is listed twice" }
+  }
+
+  if Set.of(form.capacities_ml.map(capacity => capacity.units)).size < form.capacities_ml.size {
+    fail Mistake { message: "{form.name}: a capacity is listed twice" }
   }
 }

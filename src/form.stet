@@ -1,0 +1,42 @@
+// What the master says about one form. Every length is that of the fired pot.
+import json { Json }
+import ./outline { Lines, Outline }
+import ./units { Microns, Name }
+
+pub type Kind = cup | bowl | jar
+
+// A length's `units` are microns, and a capacity's are microliters.
+pub type Length = Decimal(3) where 0 <= it <= 500
+pub type Thickness = Decimal(3) where 1 <= it <= 100
+pub type Glaze = Decimal(3) where 0 <= it <= 10
+pub type Capacity = Decimal(3) where 1 <= it <= 1_000_000
+
+pub type Capacities = List<Capacity> where it.size > 0, "needs at least one capacity"
+pub type ClayNames = List<Name> where it.size > 0, "needs at least one clay"
+
+// The outline is scaled to each capacity. The lengths stay the same throughout a set.
+pub data Form {
+  name: Name,
+  kind: Kind,
+  clays: ClayNames,
+  capacities_ml: Capacities,
+  outline: Outline,
+  lines: Lines = :smooth,
+  wall_mm: Thickness,
+  glaze_mm: Glaze,
+  floor_mm: Thickness? = none,
+  foot_mm: Length = 0,
+  headroom_mm: Length = 0,
+}
+
+pub Form is Json
+
+pub fn Form.wall(self) -> Microns { @wall_mm.units }
+
+pub fn Form.floor(self) -> Microns { (@floor_mm else @wall_mm).units }
+
+pub fn Form.foot(self) -> Microns { @foot_mm.units }
+
+pub fn Form.glaze(self) -> Microns { @glaze_mm.units }
+
+pub fn Form.headroom(self) -> Microns { @headroom_mm.units }
