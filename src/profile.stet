@@ -43,6 +43,28 @@ pub fn Profile.resized(self, clay: Clay, from: Stage, to: Stage) -> Profile {
   Profile { points }
 }
 
+pub fn Profile.widened(self, extra_radius: Microns) -> Profile {
+  Profile { points: @points.map(point => Point { ..point, radius: point.radius + extra_radius }) }
+}
+
+pub fn Profile.stretched_to(self, height: Microns) -> Profile {
+  require @height() > 0, height > 0
+
+  before = @height()
+  Profile {
+    points: @points.map(point => Point { ..point, height: point.height * height / before }),
+  }
+}
+
+// Returns the surface standing on an upright foot that's as wide as its base.
+pub fn Profile.on_foot(self, foot: Microns) -> Profile {
+  require foot >= 0
+
+  var points: List<Point> = [@points[0]]
+  for point in @points { points.push(Point { ..point, height: point.height + foot }) }
+  Profile { points }
+}
+
 // Returns the radius, at a height, of a coat of this thickness on one side of the surface. The
 // thickness is measured square to the surface, so a coat reaches further sideways on a slope. The
 // height has to be within the coat.
