@@ -43,8 +43,17 @@ pub fn Profile.resized(self, clay: Clay, from: Stage, to: Stage) -> Profile {
   Profile { points }
 }
 
-pub fn Profile.widened(self, extra_radius: Microns) -> Profile {
-  Profile { points: @points.map(point => Point { ..point, radius: point.radius + extra_radius }) }
+// Moves the base out by one length and the rim by another. Straight walls stay straight.
+pub fn Profile.leaned(self, at_base: Microns, at_rim: Microns) -> Profile {
+  require @height() > 0
+
+  top = @height()
+  points = @points.map(point => Point {
+    ..point,
+    radius: point.radius + at_base + (at_rim - at_base) * point.height / top,
+  })
+
+  Profile { points }
 }
 
 pub fn Profile.stretched_to(self, height: Microns) -> Profile {

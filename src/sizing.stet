@@ -1,0 +1,104 @@
+// Works back from a form and a capacity to the templates of one pot.
+//
+// A potter's gauge is set to the wet depth and mouth, in whole millimeters. On a small cup,
+// rounding those would move the capacity by several percent. So each is rounded as soon as it's
+// known, the rest of the pot makes up the difference, and the templates are drawn to the rounded
+// numbers.
+import ./clay { Clay }
+import ./form { Capacity, Form }
+import ./outline { Curve }
+import ./pot { Pot, glazed_capacity }
+import ./profile { Profile, to_microns }
+import ./units { Microns, microns_per_mm, nearest_mm, whole }
+
+// No fired pot is looked for that's taller or wider than this.
+pub const largest_mm = 2000
+
+// How far the base may move in or out to make up for rounding the mouth.
+const most_lean: Microns = 1000
+
+pub type Misfit = too_large | out_of_tolerance(closest_microliters: Int)
+
+// `tolerance` is in hundredths of a percent.
+pub fn size(form: Form, clay: Clay, wanted: Capacity, tolerance: Int) -> Pot {
+  // Shrunk and glazed, the template holds what was asked for.
+  claim if succeeds {
+    (result.capacity(form.glaze(), form.headroom()) - wanted.units).abs() * 10_000
+      <= wanted.units * tolerance
+  }
+
+  pot = closest_pot(form, clay, wanted.units)
+  microliters = pot.capacity(form.glaze(), form.headroom())
+  if (microliters - wanted.units).abs() * whole > wanted.units * tolerance {
+    fail Misfit.out_of_tolerance(microliters)
+  }
+
+  pot
+}
+
+fn closest_pot(form: Form, clay: Clay, wanted: Int) -> Pot {
+  curve = Curve.through(form.outline, form.lines)
+
+  // Scale the whole form until it holds enough, and round its wet depth.
+  largest = to_microns(F64(largest_mm * microns_per_mm) / max(curve.aspect(), 1.0))
+  exact = first_where(1, largest, scale => holds(form, curve.profile(scale, scale), wanted))
+    else fail Misfit.too_large
+
+  depth = to_whole_mm(clay.upward().resize(exact - form.floor(), :fired, :wet))
+  height = form.floor() + clay.upward().resize(depth, :wet, :fired)
+
+  // Scale just its width to make up for that, and round its wet mouth.
+  width = first_where(1, 2 * largest, scale => holds(form, curve.profile(scale, height), wanted))
+    else fail Misfit.too_large
+
+  body = curve.profile(width, height)
+  inside = body.hollow(form.wall(), form.floor()) else panic("a body that holds something is open")
+
+  // The stretch only undoes a micron of rounding, since the body was made for this depth.
+  rib = inside.resized(clay, :fired, :wet).stretched_to(depth)
+  draft = Draft { body, rib, at_rim: to_whole_mm(2 * rib.rim_radius()) / 2 - rib.rim_radius() }
+
+  // Lean the wall to make up for that. If no lean is enough, the most comes closest.
+  lean = first_where(-most_lean, most_lean, at_base => {
+    pot = draft.leaned(form, clay, at_base)
+    pot.trimmed.is_open() and pot.capacity(form.glaze(), form.headroom()) >= wanted
+  })
+
+  draft.leaned(form, clay, lean else most_lean)
+}
+
+// A fired body, its wet inside, and how far its wet rim has to move to meet the gauge.
+data Draft { body: Profile, rib: Profile, at_rim: Microns }
+
+// Leans the inside and the outside together, which all but keeps the wall's thickness.
+fn Draft.leaned(self, form: Form, clay: Clay, at_base: Microns) -> Pot {
+  at_floor = at_base + (@at_rim - at_base) * form.floor() / @body.height()
+  across = clay.across()
+  body = @body.leaned(across.resize(at_base, :wet, :fired), across.resize(@at_rim, :wet, :fired))
+  Pot {
+    clay,
+    rib: @rib.leaned(at_floor, @at_rim),
+    trimmed: body.on_foot(form.foot()).resized(clay, :fired, :trimming),
+  }
+}
+
+fn holds(form: Form, body: Profile, wanted: Int) -> Bool {
+  inside = body.hollow(form.wall(), form.floor()) else return false
+  glazed_capacity(inside, form.glaze(), form.headroom()) >= wanted
+}
+
+// A gauge can't be set to less than a millimeter.
+fn to_whole_mm(length: Microns) -> Microns { max(nearest_mm(length), 1) * microns_per_mm }
+
+// Finds by bisection the first number from low to high that's enough, or none if high isn't.
+fn first_where(low: Int, high: Int, is_enough: fn(Int) -> Bool) -> Int? {
+  if not is_enough(high) { return none }
+
+  var from = low, to = high
+  while from < to {
+    middle = from + (to - from) / 2
+    if is_enough(middle) { to = middle } else { from = middle + 1 }
+  }
+
+  to
+}

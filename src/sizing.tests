@@ -1,0 +1,80 @@
+import math { pi }
+import ./samples { Shape, clay_losing, form_of, plain_clay }
+
+test "a beaker that comes out even is drawn exactly" {
+  // Fired, this is 88 mm wide with a hollow of 80 by 80, which the glaze leaves at 78 by 79.
+  pot = size(form_of([(0, 88), (84, 88)]), plain_clay, 377.491, 1)
+  expect pot.rib.height() == 100_000 and pot.rib.points.all(point => point.radius == 50_000)
+  expect pot.trimmed.height() == 104_500 and pot.trimmed.rim_radius() == 52_250
+}
+
+test "a small cup meets a tolerance that rounding each length would miss" {
+  // The exact wet hollow is 40.6 mm wide and deep. At 41 by 41, it would hold 3% too much.
+  form = Form { ..form_of([(0, 4048), (3648, 4048)]), glaze_mm: 0 }
+  pot = size(form, plain_clay, 26.911, 5)
+  expect (pot.rib.rim_radius() * 2, pot.rib.height()) == (40_000, 41_000)
+  expect plain_milliliters(pot, 0.0).is_near(26.911, 0.013)
+  expect (pot.rib.base_radius() - pot.rib.rim_radius()).abs() < 500
+}
+
+test "a 100 ml bowl keeps its proportions at a tight tolerance" {
+  pot = size(Shape.round_bowl.form(), clay_losing(0, 0), 100, 10)
+  outside = pot.outside(:fired)
+  expect (F64(2 * outside.rim_radius()) / F64(outside.height() - 4000)).is_near(160.0 / 70.0, 0.05)
+}
+
+test "a pot that can't be made is refused" {
+  expect size(Shape.dish.form(), plain_clay, 1_000_000, 200) fails :too_large
+
+  // The wall closes this neck until the bottle holds far more than is wanted.
+  bottle = form_of([(0, 100), (100, 100), (120, 8), (140, 8)])
+  expect size(bottle, plain_clay, 50, 200) fails :out_of_tolerance(_)
+}
+
+// Shrinks a rib by the clay's own percentages and adds up thin discs, with none of the program's
+// geometry. The glaze takes up its thickness times the area of the wall and the floor.
+fn plain_milliliters(pot: Pot, glaze_mm: F64) -> F64 {
+  across = (1.0 - F64(pot.clay.shrinkage.fired_percent.units) / 1e4) / 1000.0
+  height_loss = (pot.clay.height_shrinkage else pot.clay.shrinkage).fired_percent
+  upward = (1.0 - F64(height_loss.units) / 1e4) / 1000.0
+  points = pot.rib.points
+  var volume = 0.0, area = pi * (F64(points[0].radius) * across).powi(2)
+  for i in 1..points.size {
+    radius = F64(points[i].radius + points[i - 1].radius) / 2.0 * across
+    rise = F64(points[i].height - points[i - 1].height) * upward
+    volume += pi * radius * radius * rise
+    area += 2.0 * pi * radius * rise.hypot(F64(points[i].radius - points[i - 1].radius) * across)
+  }
+
+  (volume - area * glaze_mm) / 1000.0
+}
+
+test "any usual pot is made, holds its capacity, and keeps its shape and wall" (
+  shape: Shape,
+  step: u8,
+  width_loss: u8,
+  height_loss: u8,
+) {
+  set_time_limit(120s)
+  milliliters = 100 + Int(step) * 12
+  form = Form { ..shape.form(), glaze_mm: 0.5 }
+  pot = size(form, clay_losing(width_loss, height_loss), Capacity.units(milliliters * 1000), 10)
+
+  // The plain sum counts the glaze twice in corners, for which it's allowed another 0.2%.
+  expect plain_milliliters(pot, 0.5).is_near(F64(milliliters), F64(milliliters) * 0.003)
+  expect pot.rib.height() % 1000 == 0 and pot.rib.rim_radius() % 500 == 0
+
+  (inside, outside) = (pot.inside(:fired), pot.outside(:fired))
+  aspect = F64(2 * outside.widest_radius()) / F64(outside.height() - 4000)
+
+  // The proportions are off by no more than a millimeter of depth and one of width.
+  rounding = 1000.0 / F64(pot.rib.height()) + 500.0 / F64(pot.rib.widest_radius())
+  expect (aspect / Curve.through(form.outline, :smooth).aspect()).is_near(1.0, rounding)
+  expect (outside.height() - inside.height() - 8000).abs() <= 2
+  for point in inside.points {
+    // Leaning a shallow dish shears its wall a little, but by far less than a card can show.
+    height = min(point.height + 8000, outside.height())
+    expect point.radius >= outside.coat_radius(height, 4100, :inward)
+    expect point.radius <= outside.coat_radius(height, 3900, :inward)
+  }
+}
