@@ -1,11 +1,12 @@
 // wetsize STUDIO
 //
-// Reads a studio's file, and prints how much larger to work in each of its clays.
+// Reads a studio's file, and prints a measuring card for each piece.
 import cli
 import io
 import system
+import ./plan { plan }
+import ./report { report }
 import ./studio
-import ./units
 
 // Works back from finished pots to their wet and trimming sizes.
 data Options {
@@ -16,10 +17,8 @@ Options is cli.Cli { studio as "STUDIO" }
 
 fn run(options: Options) {
   described = studio.read(io.read_text(options.studio.path()))
-  for clay in described.clays {
-    wet = units.nearest_mm(clay.across().resize(100_000, :fired, :wet))
-    io.write_stdout("{clay.name}: throw {wet} mm for 100 mm\n")
-  }
+  sets = plan(described)
+  io.write_stdout(report(sets, described.waste_percent.units))
 }
 
 fn report_error(exit_code: u8, message: Str) -> u8 {

@@ -5,20 +5,62 @@ fn with_studio(text: Str, scene: fn()) {
   scenarios.run(main, autostart: false, files: [("studio.json", text)], scene)
 }
 
+const example: Str = embed "../examples/studio.json"
+
 const one_cup = `
   {"clays": [
     {"name": "Gangjin", "shrinkage": {"trimming_percent": 5, "fired_percent": 20}}
   ], "forms": [
-    {"name": "Cup", "kind": "cup", "clays": ["Gangjin"], "capacities_ml": [300],
-     "outline": [{"height": 0, "diameter": 1}, {"height": 1, "diameter": 1}],
+    {"name": "Cup", "kind": "cup", "clays": ["Gangjin"], "capacities_ml": [377.491],
+     "outline": [{"height": 0, "diameter": 88}, {"height": 84, "diameter": 88}],
      "wall_mm": 4, "glaze_mm": 1, "foot_mm": 4}
   ]}
   `
 
-test "prints each clay's allowance" with scenarios {
+// By hand: the wet clay is pi × (55² × 110 - 50² × 100) = 259.97 ml, at 1.9 g each and 20% waste.
+const cup_card = """
+  == Cup in Gangjin ==
+
+  No. 1: Cup, 377.491 ml, in Gangjin
+    Weigh out 593 g of clay.
+    Fired and glazed, it holds 377.5 ml to the brim.
+    Millimeters           Wet  Trimming  Fired
+    Gauge: mouth, inside  100        95     80
+    Gauge: depth, inside  100        95     80
+    Rim, outside          110       105     88
+    Whole height          110       105     88
+    Wall                    5         5      4
+    Floor                   5         5      4
+    Floor and foot         10        10      8
+    Foot, height            5         5      4
+    Foot, outside         110       105     88
+    Foot, inside          100        95     80
+
+  """
+
+test "prints a card that matches one worked out by hand" with scenarios {
   with_studio(one_cup, () => {
-    expect run_command("studio.json")
-      == CommandResult { stdout: "Gangjin: throw 125 mm for 100 mm\n" }
+    expect run_command("studio.json") == CommandResult { stdout: cup_card }
+  })
+}
+
+test "each form makes a set in each of its clays, from the largest piece down" with scenarios {
+  with_studio(example, () => {
+    titles = run_command("studio.json").stdout.lines().filter(line => line.starts_with("No. "))
+    expect titles[..5] == [
+      "No. 1: Tea cup (찻잔), 120 ml, in Gangjin",
+      "No. 2: Tea cup (찻잔), 60 ml, in Gangjin",
+      "No. 3: Tea cup (찻잔), 120 ml, in Icheon",
+      "No. 4: Tea cup (찻잔), 60 ml, in Icheon",
+      "No. 5: Temple bowl (발우), 900 ml, in Gangjin",
+    ]
+  })
+}
+
+test "one piece that can't be made stops every card" with scenarios {
+  with_studio(one_cup.replace("377.491", "377.491, 1000000").replace("84", "8"), () => {
+    stderr = "wetsize: Cup, 1000000 ml, in Gangjin: no pot of this form up to 2000 mm tall and wide holds that\n"
+    expect run_command("studio.json") == CommandResult { exit_code: 1, stderr }
   })
 }
 

@@ -7,9 +7,15 @@ import ./form { Form }
 import ./units { Percent }
 
 pub type Tolerance = Percent where 0.01 <= it <= 50
+pub type Waste = Percent where 0 <= it <= 500
 pub type Forms = List<Form> where it.size > 0, "needs at least one form"
 
-pub data Studio { clays: List<Clay>, forms: Forms, tolerance_percent: Tolerance = 2 }
+pub data Studio {
+  clays: List<Clay>,
+  forms: Forms,
+  tolerance_percent: Tolerance = 2,
+  waste_percent: Waste = 20,  // Clay that's lost as slurry and trimmings, on top of the pot's own.
+}
 
 Studio is Json
 

@@ -23,6 +23,13 @@ pub fn nearest_mm(length: Microns) -> WholeMm {
   (length + microns_per_mm / 2).floor_div(microns_per_mm)
 }
 
+// Writes microliters as milliliters, to a tenth.
+pub fn milliliters(microliters: Int) -> Text {
+  (F64(microliters) / 1000.0).to_fixed(1).without_trailing_zeros()
+}
+
+expect milliliters(300_004) == "300" and milliliters(59_460) == "59.5"
+
 test nearest_mm {
   0      => 0
   12_499 => 12

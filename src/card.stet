@@ -1,0 +1,102 @@
+// The measuring card that goes with each piece.
+import unicode
+import ./clay { Clay, Stage }
+import ./form { Form }
+import ./plan { Piece, piece_name }
+import ./pot { Pot }
+import ./units { Microns, WholeMm, milliliters, nearest_mm }
+
+pub data Row { label: Text, wet: WholeMm, trimming: WholeMm, fired: WholeMm }
+
+pub data Card { title: Text, notes: List<Text>, rows: List<Row> }
+
+pub const headings: List<Text> = ["Millimeters", "Wet", "Trimming", "Fired"]
+
+pub fn Row.cells(self) -> List<Text> { [@label, "{@wet}", "{@trimming}", "{@fired}"] }
+
+// `waste` is in hundredths of a percent.
+pub fn for_piece(form: Form, piece: Piece, waste: Int) -> Card {
+  pot = piece.pot
+  holds = milliliters(pot.capacity(form.glaze(), form.headroom()))
+  level: Text = if form.headroom() == 0 { "to the brim" } else { "with its headroom" }
+  Card {
+    title: "No. {piece.number}: {piece_name(form, pot.clay, piece.wanted)}",
+    notes: [
+      "Weigh out {pot.grams(waste)} g of clay.",
+      "Fired and glazed, it holds {holds} ml {level}.",
+    ],
+    rows: gauge_rows(pot) + belly_rows(pot) + body_rows(form, pot) + foot_rows(form, pot),
+  }
+}
+
+fn row(label: Str, length_at: fn(Stage) -> Microns) -> Row {
+  Row {
+    label,
+    wet: nearest_mm(length_at(:wet)),
+    trimming: nearest_mm(length_at(:trimming)),
+    fired: nearest_mm(length_at(:fired)),
+  }
+}
+
+fn across_row(label: Str, clay: Clay, fired: Microns) -> Row {
+  row(label, stage => clay.across().resize(fired, :fired, stage))
+}
+
+fn upward_row(label: Str, clay: Clay, fired: Microns) -> Row {
+  row(label, stage => clay.upward().resize(fired, :fired, stage))
+}
+
+fn gauge_rows(pot: Pot) -> List<Row> {
+  [
+    row("Gauge: mouth, inside", stage => 2 * pot.inside(stage).rim_radius()),
+    row("Gauge: depth, inside", stage => pot.inside(stage).height()),
+  ]
+}
+
+// A pot has a belly if it's measurably wider somewhere than at its mouth.
+fn belly_rows(pot: Pot) -> List<Row> {
+  if nearest_mm(2 * pot.rib.widest_radius()) == nearest_mm(2 * pot.rib.rim_radius()) { return [] }
+  [
+    row("Belly, inside", stage => 2 * pot.inside(stage).widest_radius()),
+    row("Belly, outside", stage => 2 * pot.outside(stage).widest_radius()),
+  ]
+}
+
+fn body_rows(form: Form, pot: Pot) -> List<Row> {
+  [
+    row("Rim, outside", stage => 2 * pot.outside(stage).rim_radius()),
+    row("Whole height", stage => pot.outside(stage).height()),
+    across_row("Wall", pot.clay, form.wall()),
+    upward_row("Floor", pot.clay, form.floor()),
+  ]
+}
+
+fn foot_rows(form: Form, pot: Pot) -> List<Row> {
+  if form.foot() == 0 {
+    return [row("Base, outside", stage => 2 * pot.outside(stage).base_radius())]
+  }
+
+  var rows: List<Row> = [
+    upward_row("Floor and foot", pot.clay, form.floor() + form.foot()),
+    upward_row("Foot, height", pot.clay, form.foot()),
+    row("Foot, outside", stage => 2 * pot.outside(stage).base_radius()),
+  ]
+
+  // The foot ring is as thick as the wall. A foot that's too narrow for that is left solid.
+  hollow = 2 * (pot.outside(:fired).base_radius() - form.wall())
+  if nearest_mm(hollow) > 0 { rows.push(across_row("Foot, inside", pot.clay, hollow)) }
+  rows
+}
+
+pub fn Card.plain_text(self) -> Text {
+  grid = unicode.format_table([headings] + @rows.map(row => row.cells()), [
+    :left,
+    :right,
+    :right,
+    :right,
+  ])
+  var text = "{@title}\n"
+  for note in @notes { text.add("  {note}\n") }
+  for line in grid.lines() { text.add("  {line}\n") }
+  text
+}

@@ -1,0 +1,16 @@
+// What's printed in the terminal.
+import ./card
+import ./plan { PotSet }
+
+// `waste` is in hundredths of a percent.
+pub fn report(sets: [PotSet], waste: Int) -> Text {
+  var blocks = List<Text>()
+  for set in sets {
+    blocks.push("== {set.form.name} in {set.clay.name} ==\n")
+    for piece in set.pieces {
+      blocks.push(card.for_piece(set.form, piece, waste).plain_text())
+    }
+  }
+
+  blocks.join("\n")
+}
