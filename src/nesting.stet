@@ -1,0 +1,178 @@
+// Decides whether bowls nest. Each is cut into thin level slices, and each slice is given the worst
+// radius that's in it, so no height goes unchecked.
+import ./form { Form }
+import ./pot { Pot }
+import ./units { Microns }
+
+pub const slice_height: Microns = 20
+
+// A fired and glazed bowl. Both lists run from the table to the top of the glaze on the rim.
+pub data Bowl {
+  outside: List<Microns>,  // The widest radius in each slice.
+  inside: List<Microns>,   // The narrowest radius in each slice, which is 0 in the floor.
+  foot_radius: Microns,
+  foot_slices: Size,  // How many slices have nothing but the bare foot ring.
+}
+
+pub fn Bowl.of(form: Form, pot: Pot) -> Bowl {
+  (inside, outside) = (pot.inside(:fired), pot.outside(:fired))
+  floor = outside.height() - inside.height()
+  slices = (outside.height() + form.glaze()).ceil_div(slice_height)
+
+  // With half a slice more, the coat at a slice's middle covers the real one all through the slice.
+  half = slice_height / 2
+  coat = form.glaze() + half
+  Bowl {
+    outside: List.filled_by(
+      slices,
+      at => outside.coat_radius(at * slice_height + half, coat, :outward),
+    ),
+    inside: List.filled_by(slices, at => {
+      above_floor = at * slice_height - floor
+      if above_floor < form.glaze() {
+        0
+      } else {
+        inside.coat_radius(above_floor + half, coat, :inward)
+      }
+    }),
+    foot_radius: outside.base_radius(),
+    // The glaze under the body hangs down beside the top of the foot.
+    foot_slices: max(form.foot() - form.glaze(), 0) / slice_height,
+  }
+}
+
+// Something of this radius can be lowered into the bowl as far as this slice.
+spec fn passes(radius: Int, bowl: Bowl, slice: Int) -> Bool {
+  every at, room in bowl.inside {
+    if at >= slice { radius <= room }
+  }
+}
+
+// The small bowl's foot goes down to this slice of the large one, and no further.
+spec fn rests(small: Bowl, large: Bowl, seat: Int) -> Bool {
+  passes(small.foot_radius, large, seat)
+    and (seat == 0 or not passes(small.foot_radius, large, seat - 1))
+}
+
+// Above its foot, the small bowl keeps this gap at every height, where it stands and on its way in.
+spec fn clears(small: Bowl, large: Bowl, seat: Int, gap: Int) -> Bool {
+  every at, radius in small.outside {
+    if at >= small.foot_slices { passes(radius + gap, large, seat + at) }
+  }
+}
+
+// Returns, for each slice, the widest radius that can be lowered to it.
+fn Bowl.openings(self) -> List<Microns> {
+  claim result.size == @inside.size
+  claim every at, opening in result {
+    passes(opening, self, at) and not passes(opening + 1, self, at)
+  }
+
+  var openings = copy @inside
+  for at in reverse 1..openings.size { openings[at - 1] = min(openings[at - 1], openings[at]) }
+  openings
+}
+
+// Returns the slice of the large bowl on which the small one's foot comes to rest.
+fn seat(small: Bowl, large: Bowl) -> Size {
+  claim rests(small, large, result)
+
+  too_narrow = large.inside.find_last_where(room => room < small.foot_radius) else return 0
+  too_narrow + 1
+}
+
+// Returns the slice above the table at which each bowl stands, when each is in the one before it.
+fn levels(bowls: [Bowl]) -> List<Size> {
+  claim result.size == bowls.size
+  claim every i in 1..bowls.size { rests(bowls[i], bowls[i - 1], result[i] - result[i - 1]) }
+  claim every i in 0..bowls.size {
+    every j in 0..i { result[j] <= result[i] }
+  }
+
+  var found = List<Size>()
+  for i, bowl in bowls {
+    found.push(if i == 0 { 0 } else { found[i - 1] + seat(bowl, bowls[i - 1]) })
+  }
+
+  found
+}
+
+// The place where two bowls come closest, measured sideways. `slice` is the smaller bowl's.
+pub data Pinch { slice: Size, gap: Microns }
+
+// Returns none if the small bowl's body is all above the large one.
+fn pinch(small: Bowl, large: Bowl, seat: Size) -> Pinch? {
+  claim if result is some(found) {
+    clears(small, large, seat, found.gap) and not clears(small, large, seat, found.gap + 1)
+  } else {
+    small.foot_slices >= min(small.outside.size, large.inside.size - seat)
+  }
+
+  openings = large.openings()
+  var closest: Pinch? = none
+  for slice in small.foot_slices..min(small.outside.size, openings.size - seat) {
+    gap = openings[seat + slice] - small.outside[slice]
+    if closest is some(known) and known.gap <= gap { continue }
+    closest = Pinch { slice, gap }
+  }
+
+  closest
+}
+
+// A bowl with more than half of its body above the next one's rim is on that bowl, and not in it.
+fn is_perched(small: Bowl, large: Bowl, seat: Int) -> Bool {
+  2 * (large.inside.size - seat) < small.foot_slices + small.outside.size
+}
+
+// `inner` and `outer` are positions in the list of bowls.
+pub type Verdict =
+  | nests(height: Microns)
+  | too_close(inner: Size, outer: Size, Pinch)
+  | perched(inner: Size)
+
+// The bowls go from the largest to the smallest.
+pub fn judge(bowls: [Bowl], gap: Microns) -> Verdict {
+  spec at = levels(bowls)
+
+  // In a nesting set, every bowl clears every larger one, and is down inside its neighbor.
+  claim if result is :nests(_) {
+    every inner in 0..bowls.size {
+      every outer in 0..inner {
+        clears(bowls[inner], bowls[outer], at[inner] - at[outer], gap)
+      }
+    }
+  }
+
+  claim if result is :nests(_) {
+    every i in 1..bowls.size { not is_perched(bowls[i], bowls[i - 1], at[i] - at[i - 1]) }
+  }
+
+  // A set is only turned down for a fault that it has.
+  claim if result is :too_close(inner, outer, _) {
+    outer < inner < bowls.size
+      and not clears(bowls[inner], bowls[outer], at[inner] - at[outer], gap)
+  }
+
+  claim if result is :perched(inner) {
+    0 < inner < bowls.size and is_perched(bowls[inner], bowls[inner - 1], at[inner] - at[inner - 1])
+  }
+
+  stack = levels(bowls)
+  var top = 0
+  for inner, bowl in bowls {
+    if inner > 0 and is_perched(bowl, bowls[inner - 1], stack[inner] - stack[inner - 1]) {
+      return :perched(inner)
+    }
+
+    for outer in reverse 0..inner {
+      if pinch(bowl, bowls[outer], stack[inner] - stack[outer]) is some(closest)
+          and closest.gap < gap {
+        return :too_close(inner, outer, closest)
+      }
+    }
+
+    top = max(top, stack[inner] + bowl.outside.size)
+  }
+
+  :nests(top * slice_height)
+}
