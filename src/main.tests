@@ -57,6 +57,25 @@ test "each form makes a set in each of its clays, from the largest piece down" w
   })
 }
 
+// Returns what's said about nesting, once a part of the example has been replaced.
+fn nesting_notes(original: Str, replacement: Str) -> List<Text> {
+  described = studio.read(example.replace(original, replacement))
+  report(plan(described), 0).lines().filter(line => line.contains("nest")).map(line => Text(line))
+}
+
+test "a set of several bowls is told whether it nests, and why not" {
+  sizes = "[250, 500, 900]"
+  expect nesting_notes(sizes, sizes)
+    == ["A nesting set: the glazed bowls clear each other, and stack 78 mm high."]
+  expect nesting_notes(sizes, "[250, 860, 900]")
+    == ["These bowls don't nest: 66 mm above its base, No. 6 runs into No. 5."]
+  expect nesting_notes(`"foot_mm": 5,`, `"foot_mm": 60,`)
+    == ["These bowls don't nest: No. 6 goes less than halfway into No. 5."]
+  expect nesting_notes(`"forms"`, `"nesting_gap_mm": 12, "forms"`)
+    == ["These bowls don't nest: 52 mm above its base, No. 6 comes too close to No. 5."]
+  expect nesting_notes(sizes, "[500]").is_empty()
+}
+
 test "one piece that can't be made stops every card" with scenarios {
   with_studio(one_cup.replace("377.491", "377.491, 1000000").replace("84", "8"), () => {
     stderr = "wetsize: Cup, 1000000 ml, in Gangjin: no pot of this form up to 2000 mm tall and wide holds that\n"

@@ -1,15 +1,17 @@
 // Turns a studio's forms into numbered pieces, in a set for each form and clay.
 import ./clay { Clay }
 import ./form { Capacity, Form }
+import ./nesting { Bowl, Verdict }
 import ./pot { Pot }
 import ./sizing
 import ./studio { Mistake, Studio }
-import ./units { milliliters }
+import ./units { milliliters, nearest_mm }
 
 pub data Piece { number: Int, wanted: Capacity, pot: Pot }
 
-// One form in one clay, from its largest piece to its smallest.
-pub data PotSet { form: Form, clay: Clay, pieces: List<Piece> }
+// One form in one clay, from its largest piece to its smallest. Only a set of several bowls has a
+// verdict on nesting.
+pub data PotSet { form: Form, clay: Clay, pieces: List<Piece>, verdict: Verdict? }
 
 pub fn plan(studio: Studio) -> List<PotSet> {
   var sets = List<PotSet>(), number = 0
@@ -21,11 +23,34 @@ pub fn plan(studio: Studio) -> List<PotSet> {
         pieces.push(Piece { number, wanted, pot: sized(studio, form, clay, wanted) })
       }
 
-      sets.push(PotSet { form, clay, pieces })
+      sets.push(PotSet { form, clay, verdict: verdict_on(studio, form, pieces), pieces })
     }
   }
 
   sets
+}
+
+fn verdict_on(studio: Studio, form: Form, pieces: [Piece]) -> Verdict? {
+  if form.kind is not :bowl or pieces.size < 2 { return none }
+  nesting.judge(pieces.map(piece => Bowl.of(form, piece.pot)), studio.nesting_gap_mm.units)
+}
+
+pub fn PotSet.title(self) -> Text { "{@form.name} in {@clay.name}" }
+
+pub fn PotSet.nesting_note(self) -> Text? {
+  match try @verdict {
+    :nests(height) => {
+      "A nesting set: the glazed bowls clear each other, and stack {nearest_mm(height)} mm high."
+    }
+    :too_close(inner, outer, pinch) => {
+      fault = if pinch.gap <= 0 { "runs into" } else { "comes too close to" }
+      height = nearest_mm(pinch.slice * nesting.slice_height)
+      "These bowls don't nest: {height} mm above its base, No. {@pieces[inner].number} {fault} No. {@pieces[outer].number}."
+    }
+    :perched(inner) => {
+      "These bowls don't nest: No. {@pieces[inner].number} goes less than halfway into No. {@pieces[inner - 1].number}."
+    }
+  }
 }
 
 pub fn piece_name(form: Form, clay: Clay, wanted: Capacity) -> Text {

@@ -6,7 +6,9 @@ import ./plan { PotSet }
 pub fn report(sets: [PotSet], waste: Int) -> Text {
   var blocks = List<Text>()
   for set in sets {
-    blocks.push("== {set.form.name} in {set.clay.name} ==\n")
+    var heading = "== {set.title()} ==\n"
+    if set.nesting_note() is some(note) { heading.add("{note}\n") }
+    blocks.push(heading)
     for piece in set.pieces {
       blocks.push(card.for_piece(set.form, piece, waste).plain_text())
     }

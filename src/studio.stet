@@ -8,6 +8,7 @@ import ./units { Percent }
 
 pub type Tolerance = Percent where 0.01 <= it <= 50
 pub type Waste = Percent where 0 <= it <= 500
+pub type Gap = Decimal(3) where 0.1 <= it <= 100
 pub type Forms = List<Form> where it.size > 0, "needs at least one form"
 
 pub data Studio {
@@ -15,6 +16,7 @@ pub data Studio {
   forms: Forms,
   tolerance_percent: Tolerance = 2,
   waste_percent: Waste = 20,  // Clay that's lost as slurry and trimmings, on top of the pot's own.
+  nesting_gap_mm: Gap = 1,
 }
 
 Studio is Json
