@@ -14,6 +14,15 @@ pub type Capacity = Decimal(3) where 1 <= it <= 1_000_000
 pub type Capacities = List<Capacity> where it.size > 0, "needs at least one capacity"
 pub type ClayNames = List<Name> where it.size > 0, "needs at least one clay"
 
+pub type Play = Decimal(3) where 0.1 <= it <= 10
+
+pub data LidStyle {
+  play_mm: Play = 0.5,       // Between the glazed flange and the glazed mouth, on each side.
+  flange_mm: Thickness = 6,  // How far the flange drops into the mouth.
+  overhang_mm: Length = 2,   // How far the cover reaches past the rim.
+  rise_mm: Length = 8,       // How high the dome is.
+}
+
 // The outline is scaled to each capacity. The lengths stay the same throughout a set.
 pub data Form {
   name: Name,
@@ -27,7 +36,8 @@ pub data Form {
   floor_mm: Thickness? = none,
   foot_mm: Length = 0,
   headroom_mm: Length = 0,
-}
+  lid: LidStyle? = none,
+} where kind is :jar or lid is none, "only a jar has a lid"
 
 pub Form is Json
 
@@ -40,3 +50,5 @@ pub fn Form.foot(self) -> Microns { @foot_mm.units }
 pub fn Form.glaze(self) -> Microns { @glaze_mm.units }
 
 pub fn Form.headroom(self) -> Microns { @headroom_mm.units }
+
+pub fn Form.lid_style(self) -> LidStyle { @lid else LidStyle {} }

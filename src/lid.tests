@@ -1,0 +1,52 @@
+import ./form { Capacity, LidStyle }
+import ./samples { Shape, clay_losing, form_of, plain_clay }
+import ./sizing
+
+fn jar_form(marks: [(Int, Int)], style: LidStyle = LidStyle {}) -> Form {
+  Form { ..form_of(marks), kind: :jar, lines: :straight, lid: style }
+}
+
+fn lid_for(form: Form, wanted: Capacity) -> Lid {
+  fit(form, sizing.size(form, plain_clay, wanted, 200))
+}
+
+test "a lid matches one worked out by hand" {
+  // Fired, the mouth is 80 mm and the rim 88. So the flange may be 75 mm, and the cover must be 92.
+  lid = lid_for(jar_form([(0, 88), (84, 88)]), 377.491)
+  expect lid.flange == Calipers { wet: 93, trimming: 89 }
+  expect lid.cover == Calipers { wet: 115, trimming: 110 }
+  expect lid.pot.trimmed.widest_radius() == 55_000
+  expect lid.pot.outside(:fired).height() == 18_000 and lid.pot.inside(:fired).height() == 14_000
+}
+
+test "a flange that reaches below a flared lip is sized to the neck" {
+  marks = [(0, 100), (70, 100), (80, 60), (90, 60), (100, 80)]
+  short = lid_for(jar_form(marks, LidStyle { flange_mm: 1 }), 500)
+  long = lid_for(jar_form(marks, LidStyle { flange_mm: 15 }), 500)
+
+  // The neck is 52.5 mm inside when it's fired, which leaves 47.5 mm for the flange.
+  expect long.flange.wet == 59 and short.flange.wet == 69 and long.cover == short.cover
+}
+
+test "a lid may be flat" {
+  lid = lid_for(jar_form([(0, 88), (84, 88)], LidStyle { rise_mm: 0 }), 377.491)
+  expect lid.pot.inside(:fired).height() == 6000
+}
+
+test "a jar that can't take its lid is refused" {
+  deep_flange = jar_form([(0, 88), (84, 88)], LidStyle { flange_mm: 78 })
+  expect lid_for(deep_flange, 377.491) fails :jar_too_shallow
+  expect lid_for(jar_form([(0, 100), (70, 100), (80, 18), (100, 18)]), 500) fails :mouth_too_narrow
+}
+
+test "any usual jar gets a lid that's snug" (step: u8, width_loss: u8, height_loss: u8) {
+  form = Form { ..Shape.moon_jar.form(), kind: :jar }
+  clay = clay_losing(width_loss, height_loss)
+  jar = sizing.size(form, clay, Capacity.units(200_000 + Int(step) * 30_000), 200)
+  lid = fit(form, jar)
+
+  // This jar is narrowest at its mouth. Both glazes and the play take 5 mm of that.
+  spare = 2 * jar.inside(:fired).rim_radius() - 5000 - 2 * lid.pot.outside(:fired).rim_radius()
+  expect -2 <= spare < 1100
+  expect 2 * lid.pot.trimmed.widest_radius() == lid.cover.trimming * 1000
+}
