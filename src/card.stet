@@ -2,6 +2,7 @@
 import unicode
 import ./clay { Clay, Stage }
 import ./form { Form }
+import ./lid { Calipers, Lid }
 import ./plan { Piece, piece_name }
 import ./pot { Pot }
 import ./units { Microns, WholeMm, milliliters, nearest_mm }
@@ -27,6 +28,30 @@ pub fn for_piece(form: Form, piece: Piece, waste: Int) -> Card {
     ],
     rows: gauge_rows(pot) + belly_rows(pot) + body_rows(form, pot) + foot_rows(form, pot),
   }
+}
+
+pub fn for_lid(form: Form, jar: Piece, lid: Lid, waste: Int) -> Card {
+  pot = lid.pot
+  fired = pot.outside(:fired)
+  Card {
+    title: "Lid for No. {jar.number}: {piece_name(form, pot.clay, jar.wanted)}",
+    notes: [
+      "Weigh out {pot.grams(waste)} g of clay.",
+      "Throw it upside down, and dry it with its jar.",
+    ],
+    rows: [
+      calipers_row("Flange, at most", lid.flange, 2 * fired.rim_radius()),
+      calipers_row("Cover, at least", lid.cover, 2 * fired.widest_radius()),
+      upward_row("Flange, depth", pot.clay, form.lid_style().flange_mm.units),
+      row("Whole height", stage => pot.outside(stage).height()),
+      across_row("Wall", pot.clay, form.wall()),
+    ] + gauge_rows(pot),
+  }
+}
+
+// These were rounded to the safe side when the lid was sized, and not to the nearest.
+fn calipers_row(label: Str, calipers: Calipers, fired: Microns) -> Row {
+  Row { label, wet: calipers.wet, trimming: calipers.trimming, fired: nearest_mm(fired) }
 }
 
 fn row(label: Str, length_at: fn(Stage) -> Microns) -> Row {

@@ -1,5 +1,5 @@
 // These tests run the real main on a simulated machine.
-import server/scenarios { CommandResult, run_command }
+import server/scenarios { CommandResult, run_command, write_file }
 
 fn with_studio(text: Str, scene: fn()) {
   scenarios.run(main, autostart: false, files: [("studio.json", text)], scene)
@@ -41,6 +41,41 @@ const cup_card = """
 test "prints a card that matches one worked out by hand" with scenarios {
   with_studio(one_cup, () => {
     expect run_command("studio.json") == CommandResult { stdout: cup_card }
+  })
+}
+
+const lid_card = """
+  Lid for No. 1: Cup, 377.491 ml, in Gangjin
+    Weigh out 177 g of clay.
+    Throw it upside down, and dry it with its jar.
+    Millimeters           Wet  Trimming  Fired
+    Flange, at most        93        89     75
+    Cover, at least       115       110     93
+    Flange, depth           8         7      6
+    Whole height           23        21     18
+    Wall                    5         5      4
+    Gauge: mouth, inside   84        80     67
+    Gauge: depth, inside   18        17     14
+
+  """
+
+test "a jar's card is followed by its lid's" with scenarios {
+  with_studio(one_cup.replace(`"cup"`, `"jar"`), () => {
+    expect run_command("studio.json") == CommandResult { stdout: "{cup_card}\n{lid_card}" }
+  })
+}
+
+test "a lid that can't be made, or that isn't on a jar, is refused" with scenarios {
+  with_lid = one_cup.replace(`"foot_mm": 4`, `"lid": {"flange_mm": 90}`)
+  with_studio(with_lid, () => {
+    stderr = "wetsize: line 4: \"forms[0]\": only a jar has a lid\n"
+    expect run_command("studio.json") == CommandResult { exit_code: 1, stderr }
+
+    write_file("jar.json", with_lid.replace(`"cup"`, `"jar"`))
+    expect run_command("jar.json") == CommandResult {
+      exit_code: 1,
+      stderr: "wetsize: Cup, 377.491 ml, in Gangjin: the jar is too shallow for its lid's flange\n",
+    }
   })
 }
 

@@ -1,13 +1,14 @@
 // Turns a studio's forms into numbered pieces, in a set for each form and clay.
 import ./clay { Clay }
 import ./form { Capacity, Form }
+import ./lid { Lid }
 import ./nesting { Bowl, Verdict }
 import ./pot { Pot }
 import ./sizing
 import ./studio { Mistake, Studio }
 import ./units { milliliters, nearest_mm }
 
-pub data Piece { number: Int, wanted: Capacity, pot: Pot }
+pub data Piece { number: Int, wanted: Capacity, pot: Pot, lid: Lid? = none }
 
 // One form in one clay, from its largest piece to its smallest. Only a set of several bowls has a
 // verdict on nesting.
@@ -20,7 +21,8 @@ pub fn plan(studio: Studio) -> List<PotSet> {
       var pieces = List<Piece>()
       for wanted in form.capacities_ml.sorted_by(capacity => -capacity.units) {
         number += 1
-        pieces.push(Piece { number, wanted, pot: sized(studio, form, clay, wanted) })
+        pot = sized(studio, form, clay, wanted)
+        pieces.push(Piece { number, wanted, lid: lid_for(form, pot, wanted), pot })
       }
 
       sets.push(PotSet { form, clay, verdict: verdict_on(studio, form, pieces), pieces })
@@ -68,5 +70,17 @@ fn sized(studio: Studio, form: Form, clay: Clay, wanted: Capacity) -> Pot {
     }
 
     fail Mistake { message: "{piece_name(form, clay, wanted)}: {reason}" }
+  }
+}
+
+fn lid_for(form: Form, pot: Pot, wanted: Capacity) -> Lid? {
+  if form.kind is not :jar { return none }
+  lid.fit(form, pot) catch misfit {
+    reason = match misfit {
+      :jar_too_shallow => "the jar is too shallow for its lid's flange"
+      :mouth_too_narrow => "the mouth is too narrow for a flange as thick as the wall"
+    }
+
+    fail Mistake { message: "{piece_name(form, pot.clay, wanted)}: {reason}" }
   }
 }

@@ -11,6 +11,9 @@ pub fn report(sets: [PotSet], waste: Int) -> Text {
     blocks.push(heading)
     for piece in set.pieces {
       blocks.push(card.for_piece(set.form, piece, waste).plain_text())
+      if piece.lid is some(lid) {
+        blocks.push(card.for_lid(set.form, piece, lid, waste).plain_text())
+      }
     }
   }
 
