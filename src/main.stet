@@ -1,24 +1,38 @@
-// wetsize STUDIO
+// wetsize STUDIO [--out FILE]
 //
-// Reads a studio's file, and prints a measuring card for each piece.
+// Reads a studio's file, prints a measuring card for each piece, and saves its templates.
 import cli
 import io
 import system
+import ./booklet { booklet }
 import ./plan { plan }
 import ./report { report }
 import ./studio
 
-// Works back from finished pots to their wet and trimming sizes.
+// Works back from finished pots to their wet and trimming sizes, and prints a card for each.
 data Options {
   studio: cli.File,  // the JSON file that describes the clays and forms
+  out: cli.File?,    // also save the cards and full-size templates, as an HTML page to print
 }
 
-Options is cli.Cli { studio as "STUDIO" }
+Options is cli.Cli { studio as "STUDIO", out as "-o --out FILE" }
+
+data WouldOverwriteStudio {}
 
 fn run(options: Options) {
-  described = studio.read(io.read_text(options.studio.path()))
+  // Nothing is saved unless every piece can be made.
+  claim before io.save(_, _) { plan returned _ }
+
+  source = options.studio.path()
+  described = studio.read(io.read_text(source))
   sets = plan(described)
-  io.write_stdout(report(sets, described.waste_percent.units))
+  waste = described.waste_percent.units
+  if options.out is some(out) {
+    if io.is_same_file(source, out.path()) { fail WouldOverwriteStudio {} }
+    io.save(out.path(), booklet(sets, waste).text())
+  }
+
+  io.write_stdout(report(sets, waste))
 }
 
 fn report_error(exit_code: u8, message: Str) -> u8 {
@@ -30,6 +44,7 @@ fn main() -> u8 {
   run(options) catch failure {
     return match failure {
       studio.Mistake(mistake) => report_error(1, mistake.message)
+      WouldOverwriteStudio(_) => report_error(2, "--out names the studio's own file")
       io.Error(problem) => report_error(2, "{problem}")
     }
   }

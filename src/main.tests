@@ -1,5 +1,5 @@
 // These tests run the real main on a simulated machine.
-import server/scenarios { CommandResult, run_command, write_file }
+import server/scenarios { CommandResult, check_all_or_nothing, read_file, run_command, write_file }
 
 fn with_studio(text: Str, scene: fn()) {
   scenarios.run(main, autostart: false, files: [("studio.json", text)], scene)
@@ -129,5 +129,47 @@ test "a file that can't be read exits with 2" with scenarios {
   with_studio(one_cup, () => {
     expect run_command("x")
       == CommandResult { exit_code: 2, stderr: "wetsize: \"x\": no such file or folder\n" }
+  })
+}
+
+test "--out saves a jar's cards and templates, with its name escaped" with scenarios {
+  with_studio(one_cup.replace(`"cup"`, `"jar"`).replace("Cup", "<b>Jar & lid"), () => {
+    expect run_command("studio.json --out page.html") == run_command("studio.json")
+
+    page = read_file("page.html") else panic("it was saved")
+    captions = page.split_text("<figcaption>").list()[1..].map(rest => rest.cut('<').0)
+    expect captions == [
+      "No. 1, wet inside",
+      "No. 1, wet outside",
+      "No. 1, trimming",
+      "No. 1 lid, wet inside",
+      "No. 1 lid, trimming",
+    ]
+
+    expect page.contains("<tr><td>Flange, at most</td><td>93</td><td>89</td><td>75</td></tr>")
+    expect page.contains("&lt;b&gt;Jar &amp; lid") and not page.contains("<b>")
+  })
+}
+
+test "the page says whether a set nests" with scenarios {
+  with_studio(one_cup.replace(`"cup"`, `"bowl"`).replace("377.491", "380, 370"), () => {
+    expect run_command("studio.json -o page.html").exit_code == 0
+    expect read_file("page.html") is some(page)
+      and page.contains("goes less than halfway into No. 1")
+  })
+}
+
+test "--out never replaces the studio's file" with scenarios {
+  with_studio(one_cup, () => {
+    expect run_command("studio.json --out ./studio.json")
+      == CommandResult { exit_code: 2, stderr: "wetsize: --out names the studio's own file\n" }
+    expect read_file("studio.json") == one_cup
+  })
+}
+
+test "whatever fails, the page is the old one or the new one" with scenarios {
+  with_studio(one_cup, () => {
+    write_file("page.html", "old")
+    check_all_or_nothing("studio.json --out page.html")
   })
 }
