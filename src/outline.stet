@@ -46,22 +46,24 @@ pub fn Curve.through(outline: Outline, lines: Lines) -> Curve {
   }
 }
 
-// Joins the marks by a monotone cubic, which never bulges past the marks on either side of it.
+// Makes the radius and the height each a monotone cubic of the distance along the outline. So the
+// curve never turns downward, or bulges past the marks on either side of it.
 fn smoothed(marks: [Place]) -> List<Place> {
-  slopes = slopes_at(marks)
   lengths = List.filled_by(marks.size - 1, i => distance(marks[i], marks[i + 1]))
   total = lengths.sum()
+  outward = slopes_at(marks.map(mark => mark.radius), lengths)
+  upward = slopes_at(marks.map(mark => mark.height), lengths)
 
   var places: List<Place> = [marks[0]]
   for i, length in lengths {
     (low, high) = (marks[i], marks[i + 1])
-    rise = high.height - low.height
     steps = (smooth_steps * length / total).ceil().to_int() else panic("it's a share of the steps")
     for step in 1..steps {
       t = F64(step) / F64(steps)
-      eased = (high.radius - low.radius) * t * t * (3.0 - 2.0 * t)
-      bend = rise * t * (1.0 - t) * (slopes[i] * (1.0 - t) - slopes[i + 1] * t)
-      places.push(Place { radius: low.radius + eased + bend, height: low.height + rise * t })
+      places.push(Place {
+        radius: cubic(low.radius, high.radius, outward[i] * length, outward[i + 1] * length, t),
+        height: cubic(low.height, high.height, upward[i] * length, upward[i + 1] * length, t),
+      })
     }
 
     places.push(high)
@@ -72,20 +74,28 @@ fn smoothed(marks: [Place]) -> List<Place> {
 
 fn distance(a: Place, b: Place) -> F64 { (b.radius - a.radius).hypot(b.height - a.height) }
 
-// Returns how fast the radius grows with height at each mark.
-fn slopes_at(marks: [Place]) -> List<F64> {
-  chords = List.filled_by(marks.size - 1, i => {
-    (marks[i + 1].radius - marks[i].radius) / (marks[i + 1].height - marks[i].height)
-  })
+// Goes from one value to another as t goes from 0 to 1, with the given slope at each end.
+fn cubic(from: F64, to: F64, from_slope: F64, to_slope: F64, t: F64) -> F64 {
+  eased = (to - from) * t * t * (3.0 - 2.0 * t)
+  bend = t * (1.0 - t) * (from_slope * (1.0 - t) - to_slope * t)
+  from + (eased + bend)
+}
 
+// Returns how fast a value grows along the outline at each mark.
+fn slopes_at(values: [F64], lengths: [F64]) -> List<F64> {
+  chords = List.filled_by(lengths.size, i => (values[i + 1] - values[i]) / lengths[i])
   last = chords.size
-  var slopes = List.filled(marks.size, chords[0])
+  var slopes = List.filled(values.size, chords[0])
   if last == 1 { return slopes }
 
   for i in 1..last {
-    // The wall is upright where it turns back. Elsewhere, the harmonic mean prevents a bulge.
-    product = chords[i - 1] * chords[i]
-    slopes[i] = if product <= 0.0 { 0.0 } else { 2.0 * product / (chords[i - 1] + chords[i]) }
+    (before, after) = (chords[i - 1], chords[i])
+
+    // The slope of the parabola through three marks is the most natural. Fritsch and Carlson's
+    // limit on it prevents a bulge.
+    natural = (before * lengths[i] + after * lengths[i - 1]) / (lengths[i - 1] + lengths[i])
+    limit = if before * after <= 0.0 { 0.0 } else { 3.0 * min(before.abs(), after.abs()) }
+    slopes[i] = natural.clamp(-limit, limit)
   }
 
   // The curve straightens out toward its base and its rim.

@@ -30,8 +30,8 @@ test "each outside template is drawn at its own stage" {
 test "a large template is cut into overlapping parts, and never scaled down" {
   parts = draw("No. 2", sizing.size(Shape.moon_jar.form(), plain_clay, 20_000, 200), :wet_inside)
   expect parts.map(part => attribute(part.svg, "viewBox")) == [
-    "-5 -5 180 220", "165 -5 59 220", "-5 205 180 220", "165 205 59 220", "-5 415 180 31",
-    "165 415 59 31",
+    "-5 -5 180 220", "165 -5 59 220", "-5 205 180 220", "165 205 59 220", "-5 415 180 32",
+    "165 415 59 32",
   ]
   expect parts[2].caption == "No. 2, wet inside: row 2 of 3, column 1 of 2"
   expect attribute(parts[0].svg, "width") == "180mm"
