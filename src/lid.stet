@@ -73,8 +73,15 @@ pub fn fit(form: Form, jar: Pot) -> Lid {
   hollow = trimmed.resized(jar.clay, :trimming, :fired).hollow(form.wall(), form.wall())
     else fail LidMisfit.mouth_too_narrow
 
-  rib = hollow.resized(jar.clay, :fired, :wet)
+  rib = without_undercut(hollow).resized(jar.clay, :fired, :wet)
   Lid { pot: Pot { clay: jar.clay, rib, trimmed }, flange, cover }
+}
+
+// Under the dome there's room to hollow out past the flange, but a rib couldn't be lifted from
+// there.
+fn without_undercut(hollow: Profile) -> Profile {
+  bore = hollow.rim_radius()
+  Profile { points: hollow.points.map(point => Point { ..point, radius: min(point.radius, bore) }) }
 }
 
 fn narrowest_above(inside: Profile, level: Microns) -> Microns {

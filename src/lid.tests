@@ -49,4 +49,5 @@ test "any usual jar gets a lid that's snug" (step: u8, width_loss: u8, height_lo
   spare = 2 * jar.inside(:fired).rim_radius() - 5000 - 2 * lid.pot.outside(:fired).rim_radius()
   expect -2 <= spare < 1100
   expect 2 * lid.pot.trimmed.widest_radius() == lid.cover.trimming * 1000
+  expect lid.pot.rib.widest_radius() == lid.pot.rib.rim_radius()
 }

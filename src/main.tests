@@ -46,7 +46,7 @@ test "prints a card that matches one worked out by hand" with scenarios {
 
 const lid_card = """
   Lid for No. 1: Cup, 377.491 ml, in Gangjin
-    Weigh out 177 g of clay.
+    Weigh out 181 g of clay.
     Throw it upside down, and dry it with its jar.
     Millimeters           Wet  Trimming  Fired
     Flange, at most        93        89     75

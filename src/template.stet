@@ -5,10 +5,12 @@ import ./pot { Pot }
 import ./profile { Point, Profile }
 import ./units { Microns, WholeMm, microns_per_mm }
 
-pub table Cut      | title: Str {
-  wet_inside       | "wet inside"
-  wet_outside      | "wet outside"
-  trimming_outside | "trimming"
+// A pot is trimmed with its rim on the wheel, so that template can have a heel of card beyond the
+// base. Without one, it would taper to nothing at the crown of a lid.
+pub table Cut      | title: Str    | heel: WholeMm {
+  wet_inside       | "wet inside"  | 0
+  wet_outside      | "wet outside" | 0
+  trimming_outside | "trimming"    | 6
 }
 
 // The part of a drawing that goes on one sheet.
@@ -36,7 +38,7 @@ pub fn draw(label: Str, pot: Pot, cut: Cut) -> List<Part> {
   // The straight back of an inside template is the pot's axis.
   back = if cut is :wet_inside { 0 } else { edge.widest_radius().ceil_div(microns_per_mm) + grip }
   shape = cutout(label, edge, cut, back)
-  area = area_of(edge, back)
+  area = area_of(edge, back, cut.heel)
   columns = spans(area.width, most_width)
   rows = spans(area.height, most_height)
 
@@ -62,11 +64,11 @@ pub fn draw(label: Str, pot: Pot, cut: Cut) -> List<Part> {
   parts
 }
 
-fn area_of(edge: Profile, back: WholeMm) -> Window {
+fn area_of(edge: Profile, back: WholeMm, heel: WholeMm) -> Window {
   narrowest = edge.points.map(point => point.radius).min() else panic("a profile has points")
   left = min(narrowest.floor_div(microns_per_mm), back) - margin
   right = max(edge.widest_radius().ceil_div(microns_per_mm), back) + margin
-  height = edge.height().ceil_div(microns_per_mm) + 2 * margin
+  height = edge.height().ceil_div(microns_per_mm) + heel + 2 * margin
   Window { left, top: -margin, width: right - left, height }
 }
 
@@ -98,7 +100,8 @@ fn spans(length: WholeMm, most: WholeMm) -> List<Span> {
 fn cutout(label: Str, edge: Profile, cut: Cut, back: WholeMm) -> Html {
   top = edge.height()
   working = edge.points.map(point => "{mm(point.radius)},{mm(top - point.height)}").join(" ")
-  outline = "{working} {back},0 {back},{mm(top)}"
+  bottom = mm(top + cut.heel * microns_per_mm)
+  outline = "{working} {back},0 {back},{bottom} {mm(edge.base_radius())},{bottom}"
   (x, anchor) = if cut is :wet_inside { (back + 1, "start") } else { (back - 1, "end") }
   """
     <polygon points="{outline}" fill="#dfeee6" stroke="#555" stroke-width="0.15"/>

@@ -17,7 +17,8 @@ test "a rib is drawn from the axis, in real millimeters" {
   expect attribute(part.svg, "viewBox") == "-5 -5 60 110"
 
   points = attribute(part.svg, "points")
-  expect points.starts_with("50.000,100.000 ") and points.ends_with(" 50.000,0.000 0,0 0,100.000")
+  expect points.starts_with("50.000,100.000 ")
+    and points.ends_with(" 50.000,0.000 0,0 0,100.000 50.000,100.000")
 }
 
 test "each outside template is drawn at its own stage" {
@@ -25,6 +26,12 @@ test "each outside template is drawn at its own stage" {
     .starts_with("55.000,110.000 ")
   expect attribute(draw("No. 1", beaker(), :trimming_outside)[0].svg, "points")
     .starts_with("52.250,104.500 ")
+}
+
+test "a trimming template has a grip and a heel, which are both on the paper" {
+  svg = draw("No. 1", beaker(), :trimming_outside)[0].svg
+  expect attribute(svg, "points").ends_with(" 73,0 73,110.500 52.250,110.500")
+  expect attribute(svg, "viewBox") == "47 -5 31 121"
 }
 
 test "a large template is cut into overlapping parts, and never scaled down" {
