@@ -11,7 +11,7 @@ import ./pot { Pot, glazed_capacity }
 import ./profile { Profile, to_microns }
 import ./units { Microns, microns_per_mm, nearest_mm, whole }
 
-// No fired pot is looked for that's taller or wider than this.
+// A form is scaled no taller or wider than this, once it's fired.
 pub const largest_mm = 2000
 
 // How far the base may move in or out to make up for rounding the mouth.

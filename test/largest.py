@@ -1,0 +1,33 @@
+#!/usr/bin/env python3
+"""Runs the largest pots, a finely traced outline and a long set through the built program."""
+import json
+import math
+import os
+import pathlib
+import re
+import subprocess
+
+bowl = [{"height": 0, "diameter": 60}, {"height": 20, "diameter": 120}, {"height": 80, "diameter": 150}]
+traced = [{"height": i, "diameter": round(9000 + 8000 * math.sin(i / 6500), 3)} for i in range(20_000)]
+common = {"clays": ["Clay"], "wall_mm": 4, "glaze_mm": 1, "foot_mm": 5}
+studio = {
+    "clays": [{"name": "Clay", "shrinkage": {"trimming_percent": 25, "fired_percent": 50}}],
+    "forms": [
+        {"name": "Vat", "kind": "bowl", "outline": bowl, "capacities_ml": [1_000_000, 600_000], **common},
+        {"name": "Onggi", "kind": "jar", "outline": bowl, "capacities_ml": [1_000_000], **common},
+        {"name": "Traced", "kind": "jar", "outline": traced, "capacities_ml": [2000], **common},
+        {"name": "Many", "kind": "bowl", "outline": bowl, "capacities_ml": [*range(100, 400)], **common},
+    ],
+}
+
+pathlib.Path("studio.json").write_text(json.dumps(studio))
+command = [os.environ["PROGRAM"], "studio.json", "--out", "page.html"]
+cards = subprocess.run(command, check=True, stdout=subprocess.PIPE, text=True, timeout=120).stdout
+
+# At this size, a micron of radius is more than a milliliter.
+pairs = re.findall(r"^No\. .*, (\d+) ml, .*\n.*\n.* holds ([\d.]+) ml", cards, re.M)
+assert len(pairs) == 304
+assert all(abs(float(holds) / int(wanted) - 1) < 0.0001 for wanted, holds in pairs)
+assert cards.count("A nesting set") == 1 and cards.count("don't nest") == 1
+assert "No. 304: Many, 100 ml" in cards
+assert pathlib.Path("page.html").read_text(encoding="utf-8").endswith("</html>\n")
