@@ -21,3 +21,24 @@ SPEC.md is a brief, so each of these was decided without the master.
 4. Every length on a card is a whole number of millimeters, and agrees with the template.
 5. Templates print at full size, however large the pot is.
 6. The weight on a card is enough clay to make the piece.
+
+## Other rules
+- The wet gauge is rounded first. The pot's width, and a lean of up to 1 mm in its wall, make up for
+  that, so the capacity is all but exact and the proportions are off by about a millimeter.
+- Lengths on a card go to the nearest millimeter, each by itself, so they may not add up. A lid's
+  flange is rounded down and its cover up, at each stage. Weights are rounded up to a gram.
+- A weight is for the trimmed shape at its wet size, with a solid foot, plus the waste.
+- A foot ring is as thick as the wall. A foot that's too narrow for that is left solid.
+- Bowls don't nest if more than half of one's body stands above the rim of the next.
+- Nesting is worked out in slices of 0.02 mm, each at its worst radius. It's judged within one form
+  and one clay, and only for two or more bowls. A set that doesn't nest still gets its templates.
+- Every jar has a lid, as thick as its wall. Both the flange and the mouth count as glazed. A jar is
+  refused if it's too shallow for the flange, or its mouth is too narrow for a hollow one.
+- Pieces are numbered in the file's order of forms and clays, and from the largest in each set.
+- Names are compared without regard to case. A repeated name or capacity is refused, and so is a
+  field that the program doesn't know.
+- Numbers are refused outside these ranges: a capacity from 1 ml to 1,000 liters, shrinkage to 50%, a
+  tolerance from 0.01 to 50%, waste to 500%, density from 1 to 3, a wall, floor or flange from 1 to
+  100 mm, glaze to 10 mm, play from 0.1 to 10 mm, a nesting gap from 0.1 to 100 mm, other lengths
+  to 500 mm, and an outline's marks to 100,000. A percentage may have two decimal places, and the
+  rest three. A form isn't scaled beyond 2 m.
