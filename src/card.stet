@@ -32,7 +32,6 @@ pub fn for_piece(form: Form, piece: Piece, waste: Int) -> Card {
 
 pub fn for_lid(form: Form, jar: Piece, lid: Lid, waste: Int) -> Card {
   pot = lid.pot
-  fired = pot.outside(:fired)
   Card {
     title: "Lid for No. {jar.number}: {piece_name(form, pot.clay, jar.wanted)}",
     notes: [
@@ -40,8 +39,8 @@ pub fn for_lid(form: Form, jar: Piece, lid: Lid, waste: Int) -> Card {
       "Throw it upside down, and dry it with its jar.",
     ],
     rows: [
-      calipers_row("Flange, at most", lid.flange, 2 * fired.rim_radius()),
-      calipers_row("Cover, at least", lid.cover, 2 * fired.widest_radius()),
+      calipers_row("Flange, at most", lid.flange),
+      calipers_row("Cover, at least", lid.cover),
       upward_row("Flange, depth", pot.clay, form.lid_style().flange_mm.units),
       row("Whole height", stage => pot.outside(stage).height()),
       across_row("Wall", pot.clay, form.wall()),
@@ -50,8 +49,8 @@ pub fn for_lid(form: Form, jar: Piece, lid: Lid, waste: Int) -> Card {
 }
 
 // These were rounded to the safe side when the lid was sized, and not to the nearest.
-fn calipers_row(label: Str, calipers: Calipers, fired: Microns) -> Row {
-  Row { label, wet: calipers.wet, trimming: calipers.trimming, fired: nearest_mm(fired) }
+fn calipers_row(label: Str, calipers: Calipers) -> Row {
+  Row { label, wet: calipers.wet, trimming: calipers.trimming, fired: calipers.fired }
 }
 
 fn row(label: Str, length_at: fn(Stage) -> Microns) -> Row {

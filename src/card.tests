@@ -1,3 +1,5 @@
+import ./form { LidStyle }
+import ./lid
 import ./samples { Shape, plain_clay }
 import ./sizing
 
@@ -29,4 +31,16 @@ test "a fraction of a millimeter in the form never reaches the card" (shape: Sha
   expect card.rows.has(Row { label: "Wall", wet: 4, trimming: 4, fired: 3 })
   expect card.rows.has(Row { label: "Foot, height", wet: 6, trimming: 5, fired: 4 })
   expect card.rows.all(row => row.wet >= row.trimming >= row.fired > 0)
+}
+
+test "a lid's fired figures are rounded to the safe side too" {
+  // Fired, the mouth is 80 mm and the rim 88. So the flange may be 75.8 mm, and the cover must be
+  // 89.2. The nearest figures, 76 and 89, would leave no play and too little overhang.
+  style = LidStyle { play_mm: 0.1, overhang_mm: 0.6 }
+  form = Form { ..samples.form_of([(0, 88), (84, 88)]), kind: :jar, lid: style }
+  jar = Piece { number: 1, wanted: 377.491, pot: sizing.size(form, plain_clay, 377.491, 200) }
+  expect for_lid(form, jar, lid.fit(form, jar.pot), 0).rows[..2] == [
+    Row { label: "Flange, at most", wet: 94, trimming: 90, fired: 75 },
+    Row { label: "Cover, at least", wet: 112, trimming: 106, fired: 90 },
+  ]
 }

@@ -7,7 +7,7 @@ import ./profile { Point, Profile }
 import ./units { Microns, WholeMm, microns_per_mm }
 
 // A diameter for calipers. Each figure is safe by itself, whichever the potter works to.
-pub data Calipers { wet: WholeMm, trimming: WholeMm }
+pub data Calipers { wet: WholeMm, trimming: WholeMm, fired: WholeMm }
 
 pub data Lid { pot: Pot, flange: Calipers, cover: Calipers }
 
@@ -15,12 +15,19 @@ pub type LidMisfit = jar_too_shallow | mouth_too_narrow
 
 const dome_steps = 24
 
-// The two fired diameters that a pair of figures leads to.
-fn Calipers.fired(self, clay: Clay) -> (Microns, Microns) {
-  (
-    clay.across().resize(@wet * microns_per_mm, :wet, :fired),
-    clay.across().resize(@trimming * microns_per_mm, :trimming, :fired),
-  )
+// The widest and the narrowest that a diameter fires to, whichever figure it's made to.
+spec fn Calipers.widest(self, shrinkage: Shrinkage) -> Int {
+  left = shrinkage.left_at(:fired)
+  thrown = (@wet * 1000 * left).ceil_div(shrinkage.left_at(:wet))
+  trimmed = (@trimming * 1000 * left).ceil_div(shrinkage.left_at(:trimming))
+  max(max(thrown, trimmed), @fired * 1000)
+}
+
+spec fn Calipers.narrowest(self, shrinkage: Shrinkage) -> Int {
+  left = shrinkage.left_at(:fired)
+  thrown = (@wet * 1000 * left).floor_div(shrinkage.left_at(:wet))
+  trimmed = (@trimming * 1000 * left).floor_div(shrinkage.left_at(:trimming))
+  min(min(thrown, trimmed), @fired * 1000)
 }
 
 pub fn fit(form: Form, jar: Pot) -> Lid {
@@ -30,19 +37,19 @@ pub fn fit(form: Form, jar: Pot) -> Lid {
   // The flange never jams. As far down as it goes, there's room on each side for both glazes and
   // the play.
   claim if succeeds {
-    (thrown, trimmed) = result.flange.fired(jar.clay)
+    width = result.flange.widest(jar.clay.shrinkage)
     every point in mouth.points {
       if point.height >= mouth.height() - style.flange_mm.units {
-        max(thrown, trimmed) + 2 * (2 * form.glaze() + style.play_mm.units) <= 2 * point.radius
+        width + 2 * (2 * form.glaze() + style.play_mm.units) <= 2 * point.radius
       }
     }
   }
 
   // The cover can't fall through the mouth, and it overhangs the rim.
   claim if succeeds {
-    (thrown, trimmed) = result.cover.fired(jar.clay)
-    min(thrown, trimmed) > 2 * mouth.rim_radius()
-      and min(thrown, trimmed) >= 2 * (jar.outside(:fired).rim_radius() + style.overhang_mm.units)
+    width = result.cover.narrowest(jar.clay.shrinkage)
+    width > 2 * mouth.rim_radius()
+      and width >= 2 * (jar.outside(:fired).rim_radius() + style.overhang_mm.units)
   }
 
   // The lid is of its jar's clay, and its template's flange is the one on its card.
@@ -60,14 +67,11 @@ pub fn fit(form: Form, jar: Pot) -> Lid {
 
   across = jar.clay.across()
   room = 2 * (narrowest_above(inside, inside.height() - reach) - margin)
-  flange = Calipers { wet: at_most(room, across, :wet), trimming: at_most(room, across, :trimming) }
+  flange = Calipers.within(room, across)
 
   rim = max(jar.outside(:fired).rim_radius(), inside.rim_radius() + form.wall())
   span = 2 * (rim + form.lid_style().overhang_mm.units)
-  cover = Calipers {
-    wet: at_least(span, across, :wet),
-    trimming: at_least(span, across, :trimming),
-  }
+  cover = Calipers.beyond(span, across)
 
   trimmed = trimming_outline(form, jar.clay, flange.trimming, cover.trimming)
   hollow = trimmed.resized(jar.clay, :trimming, :fired).hollow(form.wall(), form.wall())
@@ -97,9 +101,29 @@ fn narrowest_above(inside: Profile, level: Microns) -> Microns {
   narrowest
 }
 
+fn Calipers.within(room: Microns, shrinkage: Shrinkage) -> Calipers {
+  claim result.widest(shrinkage) <= room
+
+  Calipers {
+    wet: at_most(room, shrinkage, :wet),
+    trimming: at_most(room, shrinkage, :trimming),
+    fired: at_most(room, shrinkage, :fired),
+  }
+}
+
+fn Calipers.beyond(span: Microns, shrinkage: Shrinkage) -> Calipers {
+  claim result.narrowest(shrinkage) >= span
+
+  Calipers {
+    wet: at_least(span, shrinkage, :wet),
+    trimming: at_least(span, shrinkage, :trimming),
+    fired: at_least(span, shrinkage, :fired),
+  }
+}
+
 // Returns the most whole millimeters at a stage that fire to no more than a length.
 fn at_most(fired: Microns, shrinkage: Shrinkage, stage: Stage) -> WholeMm {
-  claim shrinkage.resize(result * 1000, stage, :fired) <= fired
+  claim result * 1000 * shrinkage.left_at(:fired) <= fired * shrinkage.left_at(stage)
   claim (result + 1) * 1000 * shrinkage.left_at(:fired) > fired * shrinkage.left_at(stage)
 
   (fired * shrinkage.left_at(stage)).floor_div(microns_per_mm * shrinkage.left_at(:fired))
@@ -107,7 +131,7 @@ fn at_most(fired: Microns, shrinkage: Shrinkage, stage: Stage) -> WholeMm {
 
 // Returns the fewest whole millimeters at a stage that fire to no less than a length.
 fn at_least(fired: Microns, shrinkage: Shrinkage, stage: Stage) -> WholeMm {
-  claim shrinkage.resize(result * 1000, stage, :fired) >= fired
+  claim result * 1000 * shrinkage.left_at(:fired) >= fired * shrinkage.left_at(stage)
   claim (result - 1) * 1000 * shrinkage.left_at(:fired) < fired * shrinkage.left_at(stage)
 
   (fired * shrinkage.left_at(stage)).ceil_div(microns_per_mm * shrinkage.left_at(:fired))

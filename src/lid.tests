@@ -13,8 +13,8 @@ fn lid_for(form: Form, wanted: Capacity) -> Lid {
 test "a lid matches one worked out by hand" {
   // Fired, the mouth is 80 mm and the rim 88. So the flange may be 75 mm, and the cover must be 92.
   lid = lid_for(jar_form([(0, 88), (84, 88)]), 377.491)
-  expect lid.flange == Calipers { wet: 93, trimming: 89 }
-  expect lid.cover == Calipers { wet: 115, trimming: 110 }
+  expect lid.flange == Calipers { wet: 93, trimming: 89, fired: 75 }
+  expect lid.cover == Calipers { wet: 115, trimming: 110, fired: 92 }
   expect lid.pot.trimmed.widest_radius() == 55_000
   expect lid.pot.outside(:fired).height() == 18_000 and lid.pot.inside(:fired).height() == 14_000
 }

@@ -50,7 +50,7 @@ const lid_card = """
     Throw it upside down, and dry it with its jar.
     Millimeters           Wet  Trimming  Fired
     Flange, at most        93        89     75
-    Cover, at least       115       110     93
+    Cover, at least       115       110     92
     Flange, depth           8         7      6
     Whole height           23        21     18
     Wall                    5         5      4
