@@ -30,19 +30,32 @@ spec fn Calipers.narrowest(self, shrinkage: Shrinkage) -> Int {
   min(min(thrown, trimmed), @fired * 1000)
 }
 
+// From a level up to its top, a straight wall is nowhere narrower than this diameter.
+spec fn line_admits(low: Point, high: Point, level: Int, diameter: Int) -> Bool {
+  (low.height < level or diameter <= 2 * low.radius)
+    and (high.height < level or diameter <= 2 * high.radius)
+    and every height in max(level, low.height)..high.height {
+      diameter * (high.height - low.height)
+        <= 2 * (low.radius * (high.height - height) + high.radius * (height - low.height))
+    }
+}
+
+spec fn admits(inside: Profile, level: Int, diameter: Int) -> Bool {
+  every i in 1..inside.points.size {
+    line_admits(inside.points[i - 1], inside.points[i], level, diameter)
+  }
+}
+
 pub fn fit(form: Form, jar: Pot) -> Lid {
   spec mouth = jar.inside(:fired)
   spec style = form.lid_style()
 
-  // The flange never jams. As far down as it goes, there's room on each side for both glazes and
-  // the play.
+  // The flange never jams. At every height that it reaches, there's room on each side for both
+  // glazes and the play. It keeps as much below it, even if it's made a millimeter too deep.
   claim if succeeds {
-    width = result.flange.widest(jar.clay.shrinkage)
-    every point in mouth.points {
-      if point.height >= mouth.height() - style.flange_mm.units {
-        width + 2 * (2 * form.glaze() + style.play_mm.units) <= 2 * point.radius
-      }
-    }
+    clearance = 2 * form.glaze() + style.play_mm.units
+    level = mouth.height() - style.flange_mm.units - 1000 - clearance
+    level > 0 and admits(mouth, level, result.flange.widest(jar.clay.shrinkage) + 2 * clearance)
   }
 
   // The cover can't fall through the mouth, and it overhangs the rim.
@@ -89,16 +102,30 @@ fn without_undercut(hollow: Profile) -> Profile {
 }
 
 fn narrowest_above(inside: Profile, level: Microns) -> Microns {
-  claim every point in inside.points {
-    if point.height >= level { result <= point.radius }
+  claim every diameter: Int {
+    if diameter <= 2 * result { admits(inside, level, diameter) }
   }
 
-  var narrowest = inside.coat_radius(level, 0, :inward)
-  for point in inside.points {
-    if point.height >= level { narrowest = min(narrowest, point.radius) }
+  var narrowest = inside.rim_radius()
+  for i in 1..inside.points.size {
+    (low, high) = (inside.points[i - 1], inside.points[i])
+    if high.height >= level { narrowest = min(narrowest, narrowest_on(low, high, level)) }
   }
 
   narrowest
+}
+
+// Returns the least radius on the part of a straight wall that's at or above a level.
+fn narrowest_on(low: Point, high: Point, level: Microns) -> Microns {
+  require level <= high.height
+
+  claim every diameter: Int {
+    if diameter <= 2 * result { line_admits(low, high, level, diameter) }
+  }
+
+  if low.height >= level { return min(low.radius, high.radius) }
+  weighted = low.radius * (high.height - level) + high.radius * (level - low.height)
+  min(weighted.floor_div(high.height - low.height), high.radius)
 }
 
 fn Calipers.within(room: Microns, shrinkage: Shrinkage) -> Calipers {

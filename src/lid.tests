@@ -51,3 +51,17 @@ test "any usual jar gets a lid that's snug" (step: u8, width_loss: u8, height_lo
   expect 2 * lid.pot.trimmed.widest_radius() == lid.cover.trimming * 1000
   expect lid.pot.rib.widest_radius() == lid.pot.rib.rim_radius()
 }
+
+test "the wall counts where the flange ends between two points" {
+  // This jar's inside is one straight line, from 20 mm at the floor to 40 mm at the rim.
+  cone = Profile {
+    points: [Point { radius: 20_000, height: 0 }, Point { radius: 40_000, height: 40_000 }],
+  }
+
+  expect narrowest_above(cone, 30_001) == 35_000
+
+  // The flange and its margins reach 9.5 mm down, where the mouth is 70.5 mm.
+  jar = Pot { clay: clay_losing(0, 0), rib: cone, trimmed: cone.leaned(5000, 5000) }
+  expect fit(jar_form([(0, 50), (40, 90)]), jar).flange
+    == Calipers { wet: 65, trimming: 65, fired: 65 }
+}
