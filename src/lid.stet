@@ -46,6 +46,16 @@ spec fn admits(inside: Profile, level: Int, diameter: Int) -> Bool {
   }
 }
 
+// An upside-down lid ends with a level ledge as wide as the cover, and then an upright flange.
+spec fn is_drawn_with(outline: Profile, flange_mm: Int, cover_mm: Int, depth: Int) -> Bool {
+  [.., edge, root, end] = outline.points else return false
+  2 * edge.radius == cover_mm * 1000
+    and edge.height == root.height
+    and 2 * root.radius == flange_mm * 1000
+    and end.radius == root.radius
+    and end.height == root.height + depth
+}
+
 pub fn fit(form: Form, jar: Pot) -> Lid {
   spec mouth = jar.inside(:fired)
   spec style = form.lid_style()
@@ -65,10 +75,12 @@ pub fn fit(form: Form, jar: Pot) -> Lid {
       and width >= 2 * (jar.outside(:fired).rim_radius() + style.overhang_mm.units)
   }
 
-  // The lid is of its jar's clay, and its template's flange is the one on its card.
+  // The lid is of its jar's clay, and its trimming template has the flange and the cover that are
+  // on its card.
   claim if succeeds {
+    depth = jar.clay.upward().resize(style.flange_mm.units, :fired, :trimming)
     result.pot.clay == jar.clay
-      and 2 * result.pot.trimmed.rim_radius() == result.flange.trimming * 1000
+      and is_drawn_with(result.pot.trimmed, result.flange.trimming, result.cover.trimming, depth)
   }
 
   inside = jar.inside(:fired)
@@ -166,7 +178,9 @@ fn at_least(fired: Microns, shrinkage: Shrinkage, stage: Stage) -> WholeMm {
 
 // Draws a flat crown, the dome, the cover's edge, the ledge that rests on the jar, and the flange.
 fn trimming_outline(form: Form, clay: Clay, flange_mm: WholeMm, cover_mm: WholeMm) -> Profile {
-  claim 2 * result.rim_radius() == flange_mm * 1000
+  spec depth = clay.upward().resize(form.lid_style().flange_mm.units, :fired, :trimming)
+
+  claim is_drawn_with(result, flange_mm, cover_mm, depth)
 
   (flange, cover) = (flange_mm * microns_per_mm / 2, cover_mm * microns_per_mm / 2)
   crown = cover / 4

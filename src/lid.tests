@@ -1,4 +1,5 @@
-import ./form { Capacity, LidStyle }
+import ./form { Capacity, Length, LidStyle, Play, Thickness }
+import ./ruler { distance_to, thinnest_wall }
 import ./samples { Shape, clay_losing, form_of, plain_clay }
 import ./sizing
 
@@ -64,4 +65,42 @@ test "the wall counts where the flange ends between two points" {
   jar = Pot { clay: clay_losing(0, 0), rib: cone, trimmed: cone.leaned(5000, 5000) }
   expect fit(jar_form([(0, 50), (40, 90)]), jar).flange
     == Calipers { wet: 65, trimming: 65, fired: 65 }
+}
+
+test "a lid's two templates leave its wall between them, in any style" (
+  wall: u8,
+  rise: u8,
+  flange: u8,
+  overhang: u8,
+  play: u8,
+  width_loss: u8,
+  height_loss: u8,
+) {
+  set_time_limit(120s)
+  style = LidStyle {
+    play_mm: Play.units(100 + Int(play) * 10),
+    flange_mm: Thickness.units(1000 + Int(flange) * 150),
+    overhang_mm: Length.units(Int(overhang) * 150),
+    rise_mm: Length.units(Int(rise) * 250),
+  }
+
+  form = Form {
+    ..jar_form([(0, 88), (84, 88)], style),
+    wall_mm: Thickness.units(1000 + Int(wall) * 30),
+  }
+
+  lid = fit(form, sizing.size(form, clay_losing(width_loss, height_loss), 600, 200)).pot
+  (inside, outside) = (lid.inside(:fired), lid.outside(:fired))
+  expect thinnest_wall(lid).is_near(F64(form.wall()), 15.0)
+
+  // The crown and the flange are no thicker than the wall, and the rib can be lifted out.
+  expect (outside.height() - inside.height() - form.wall()).abs() <= 2
+  expect (outside.rim_radius() - inside.rim_radius() - form.wall()).abs() <= 2
+  expect inside.widest_radius() == inside.rim_radius()
+
+  // Nor is the dome, as far out as the flange's bore.
+  for point in inside.points.filter(point => point.radius < inside.rim_radius()) {
+    expect distance_to(outside, point.radius, point.height + form.wall())
+      .is_near(F64(form.wall()), 3.0)
+  }
 }

@@ -1,4 +1,5 @@
 import ./clay { Shrinkage }
+import ./ruler { distance_to }
 
 // Takes each point's radius and height in millimeters.
 fn drawn(points: [(Int, Int)]) -> Profile {
@@ -50,20 +51,6 @@ test "width and height each shrink by their own figure" {
   }
 
   expect drawn([(50, 0), (100, 100)]).resized(clay, :wet, :fired) == drawn([(45, 0), (90, 80)])
-}
-
-// The distance to the nearest place on a surface, found without any of the code above.
-fn distance_to(surface: Profile, radius: Int, height: Int) -> F64 {
-  var nearest = F64.infinity()
-  for i in 1..surface.points.size {
-    (a, b) = (surface.points[i - 1], surface.points[i])
-    (dx, dy) = (F64(b.radius - a.radius), F64(b.height - a.height))
-    (px, py) = (F64(radius - a.radius), F64(height - a.height))
-    along = if a == b { 0.0 } else { ((px * dx + py * dy) / (dx * dx + dy * dy)).clamp(0.0, 1.0) }
-    nearest = min(nearest, (px - along * dx).hypot(py - along * dy))
-  }
-
-  nearest
 }
 
 test "a coat's edge is its thickness from any surface, and nothing beyond it is nearer" (
