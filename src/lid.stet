@@ -93,6 +93,7 @@ pub fn fit(form: Form, jar: Pot) -> Lid {
   across = jar.clay.across()
   room = 2 * (narrowest_above(inside, inside.height() - reach) - margin)
   flange = Calipers.within(room, across)
+  prove admits(inside, inside.height() - reach, flange.widest(across) + 2 * margin)
 
   rim = max(jar.outside(:fired).rim_radius(), inside.rim_radius() + form.wall())
   span = 2 * (rim + form.lid_style().overhang_mm.units)

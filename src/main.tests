@@ -107,7 +107,7 @@ test "a set of several bowls is told whether it nests, and why not" {
   expect nesting_notes(`"foot_mm": 5,`, `"foot_mm": 60,`)
     == ["These bowls don't nest: No. 6 goes less than halfway into No. 5."]
   expect nesting_notes(`"forms"`, `"nesting_gap_mm": 12, "forms"`)
-    == ["These bowls don't nest: 54 mm above its base, No. 6 comes too close to No. 5."]
+    == ["These bowls don't nest: 56 mm above its base, No. 6 comes too close to No. 5."]
   expect nesting_notes(sizes, "[500]").is_empty()
 }
 

@@ -16,8 +16,14 @@ pub table Side | sign: F64 {
   outward      | 1.0
 }
 
-// How many straight lines make up a surface that's worked out from another.
-const hollow_steps = 200
+// A surface that's worked out from another is made in this many steps, each of three straight
+// lines.
+const hollow_steps = 50
+
+// A step is divided further if the true surface strays this far from one straight line, or if that
+// line would miss this share of the pot's cross section.
+const most_stray: Microns = 20
+const most_missed_share = 0.000_01
 
 pub fn Profile.height(self) -> Microns { @points[@points.size - 1].height }
 
@@ -85,8 +91,18 @@ pub fn Profile.coat_radius(self, height: Microns, thickness: Microns, side: Side
   var furthest = -F64.infinity()
   first = @points.partition_point(point => point.height < height - thickness)
   for i in max(first, 1)..@points.size {
-    if @points[i - 1].height > height + thickness { break }
-    furthest = max(furthest, sweep(@points[i - 1], @points[i], height, thickness, side))
+    (low, high) = (@points[i - 1], @points[i])
+    if low.height > height + thickness { break }
+
+    // Most lines are too far back to matter, which is much quicker to tell than how far they reach.
+    nearest = if side is :outward {
+      max(low.radius, high.radius)
+    } else {
+      -min(low.radius, high.radius)
+    }
+
+    if F64(nearest + thickness) <= furthest { continue }
+    furthest = max(furthest, sweep(low, high, height, thickness, side))
   }
 
   to_microns(furthest * side.sign)
@@ -122,16 +138,106 @@ pub fn to_microns(length: F64) -> Microns {
 pub fn Profile.hollow(self, wall: Microns, floor: Microns) -> Profile? {
   require wall >= 0, floor >= 0
 
-  depth = @height() - floor
-  if depth <= 0 { return none }
+  if @height() <= floor { return none }
 
-  points = List.filled_by(hollow_steps + 1, step => {
-    height = depth * step / hollow_steps
-    Point { radius: @coat_radius(floor + height, wall, :inward), height }
-  })
+  corners = @inward_corners()
+  var points: List<Point> = [@inside_at(floor, wall)]
+  for height in @step_heights(wall, floor) {
+    @follow_inside(edit points, @inside_at(height, wall), wall, corners)
+  }
 
+  for edit point in points { point.height -= floor }
   inside = Profile { points }
   if inside.is_open() { inside } else { none }
+}
+
+// Returns where each step of a hollow ends. They're even, but for one more just above the wall on
+// each ledge, where there may be a slot that's thinner than a step.
+fn Profile.step_heights(self, wall: Microns, floor: Microns) -> List<Microns> {
+  depth = @height() - floor
+  var heights = List.filled_by(hollow_steps, step => floor + depth * (step + 1) / hollow_steps)
+  for i in 1..@points.size {
+    (low, high) = (@points[i - 1], @points[i])
+    is_ledge = high.radius - low.radius > max(depth / hollow_steps, 10 * (high.height - low.height))
+    above = low.height + wall + 1
+    if is_ledge and floor < above < @height() { heights.push(above) }
+  }
+
+  heights.sorted()
+}
+
+fn Profile.inside_at(self, height: Microns, wall: Microns) -> Point {
+  Point { radius: @coat_radius(height, wall, :inward), height }
+}
+
+// Continues the inside of a wall from the last of the points up to `high`. Even steps wouldn't do,
+// since a flat shoulder or lip can lie between two of them, and the line across it cuts the wall.
+fn Profile.follow_inside(
+  self,
+  edit points: List<Point>,
+  high: Point,
+  wall: Microns,
+  corners: [Point],
+) {
+  low = points[points.size - 1]
+  third = (high.height - low.height) / 3
+  if third == 0 {
+    points.push(high)
+    return
+  }
+
+  // It takes two points to tell that a step is straight. One can be on the line by chance.
+  (lower, upper) = (@inside_at(low.height + third, wall), @inside_at(high.height - third, wall))
+  is_too_long = @is_bent_at(lower, low, high)
+    or @is_bent_at(upper, low, high)
+    or cuts_wall(low, lower, wall, corners)
+    or cuts_wall(lower, upper, wall, corners)
+    or cuts_wall(upper, high, wall, corners)
+
+  for next in [lower, upper, high] {
+    if is_too_long { @follow_inside(edit points, next, wall, corners) } else { points.push(next) }
+  }
+}
+
+// Returns true if a straight line from `low` to `high` would miss the point by too much.
+fn Profile.is_bent_at(self, point: Point, low: Point, high: Point) -> Bool {
+  (run, rise) = (F64(high.radius - low.radius), F64(high.height - low.height))
+  twice_area = (F64(point.radius - low.radius) * rise - F64(point.height - low.height) * run).abs()
+  if twice_area > F64(most_stray) * (run * run + rise * rise).sqrt() { return true }
+
+  // Across a wide ledge in a shallow pot, even a near miss would show in the capacity. And a flat
+  // step can hide a stair whose corners are on the line, so it has to be small too.
+  most_area = most_missed_share * F64(point.radius.abs()) * F64(@height())
+  twice_area > most_area or (run.abs() > 3.0 * rise and run.abs() * rise > 20.0 * most_area)
+}
+
+// Returns the points that may jut toward the axis. A straight line inside the surface comes closest
+// to it either at its own ends or at one of these.
+fn Profile.inward_corners(self) -> List<Point> {
+  var corners: List<Point> = [@points[0]]
+  for i in 2..@points.size {
+    (before, at, after) = (@points[i - 2], @points[i - 1], @points[i])
+    spread_below = (at.radius - before.radius) * (after.height - at.height)
+    spread_above = (after.radius - at.radius) * (at.height - before.height)
+    if spread_below <= spread_above { corners.push(at) }
+  }
+
+  corners.push(@points[@points.size - 1])
+  corners
+}
+
+// Returns true if a straight line leaves less than the wall at one of the corners.
+fn cuts_wall(low: Point, high: Point, wall: Microns, corners: [Point]) -> Bool {
+  // Half the allowance is sideways, so that there's some even where there's no wall.
+  slack = most_stray / 2
+  least = max(wall - slack, 0)
+  first = corners.partition_point(corner => corner.height < low.height - least)
+  for corner in corners[first..] {
+    if corner.height > high.height + least { break }
+    if sweep(low, high, corner.height, least, :outward) > F64(corner.radius + slack) { return true }
+  }
+
+  false
 }
 
 // Returns the microliters that the surface encloses up to a level.

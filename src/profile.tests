@@ -1,5 +1,7 @@
 import ./clay { Shrinkage }
-import ./ruler { distance_to }
+import ./pot { Pot }
+import ./ruler { distance_to, thinnest_wall }
+import ./samples { clay_losing }
 
 // Takes each point's radius and height in millimeters.
 fn drawn(points: [(Int, Int)]) -> Profile {
@@ -71,4 +73,68 @@ test "a coat's edge is its thickness from any surface, and nothing beyond it is 
     radius = edge + beyond * if side is :outward { 5000 } else { -5000 }
     expect distance_to(surface, radius, height) >= F64(thickness)
   }
+}
+
+fn wall_left(outside: Profile, inside: Profile) -> F64 {
+  thinnest_wall(Pot { clay: clay_losing(0, 0), rib: inside, trimmed: outside })
+}
+
+test "a hollow goes around a groove that's between two of its steps" {
+  grooved = drawn([(500, 0), (500, 1004), (400, 1004), (400, 1005), (500, 1005), (500, 2001)])
+  inside = grooved.hollow(1000, 1000) else panic("it's wide enough")
+  expect wall_left(grooved, inside).is_near(1000.0, 25.0)
+}
+
+fn check_hollow(surface: Profile, wall: Microns) {
+  // No ledge may cut one of the discs below.
+  require wall % 4 == 0
+
+  inside = surface.hollow(wall, 5000) else panic("it's wide enough")
+  expect wall_left(surface, inside).is_near(F64(wall), 25.0)
+
+  // Add up discs that are 4 microns thick.
+  var cubic_microns = 0.0
+  for height in 5002..surface.height() by 4 {
+    cubic_microns += pi * F64(surface.coat_radius(height, wall, :inward)).powi(2) * 4.0
+  }
+
+  // 0.01% is the finest tolerance that a studio can ask for. Heights are in whole microns, so a
+  // ledge can be placed no better than that.
+  points = surface.points
+  ledges = List
+    .filled_by(points.size - 1, i => points[i + 1].height - points[i].height)
+    .count(rise => rise == 0)
+  allowed = cubic_microns * 0.0001 + F64(ledges) * pi * F64(surface.widest_radius()).powi(2)
+  expect (F64(inside.volume()) * 1e9).is_near(cubic_microns, allowed)
+}
+
+test "a hollow follows wide ledges, and the ledges and slots that hide between its points" {
+  check_hollow(drawn([(60, 0), (70, 20), (30, 20)]), 1000)
+  check_hollow(drawn([(60, 0), (70, 20), (186, 20), (155, 23)]), 1000)
+  check_hollow(drawn([(60, 0), (70, 20), (165, 23), (75, 43), (30, 193), (30, 194)]), 1160)
+  check_hollow(drawn([(60, 0), (70, 20), (158, 21), (165, 21), (184, 24), (30, 44)]), 2632)
+  check_hollow(
+    drawn([(60, 0), (70, 20), (144, 170), (135, 171), (131, 172), (122, 172), (79, 173)]),
+    9064,
+  )
+  check_hollow(drawn([(60, 0), (70, 20), (281, 20), (281, 23), (30, 23), (30, 50)]), 1480)
+  check_hollow(
+    drawn([(60, 0), (70, 20), (198, 170), (279, 190), (262, 190), (30, 340), (30, 640)]),
+    1416,
+  )
+}
+
+type Corners = List<(u8, u8)> where it.size <= 8
+
+test "a hollow keeps its wall and its volume, however sharply the surface turns" (
+  corners: Corners,
+  wall: u8,
+) {
+  set_time_limit(120s)
+  var points: List<(Int, Int)> = [(60, 0), (70, 20)]
+  for (radius, rise) in corners {
+    points.push((30 + Int(radius), points[points.size - 1].1 + [0, 1, 3, 20, 150][rise % 5]))
+  }
+
+  check_hollow(drawn(points), 1000 + Int(wall) * 32)
 }

@@ -1,4 +1,5 @@
 import math { pi }
+import ./ruler { thinnest_wall }
 import ./samples { Shape, clay_losing, form_of, plain_clay }
 
 test "a beaker that comes out even is drawn exactly" {
@@ -29,6 +30,12 @@ test "a pot that can't be made is refused" {
   // The wall closes this neck until the bottle holds far more than is wanted.
   bottle = form_of([(0, 100), (100, 100), (120, 8), (140, 8)])
   expect size(bottle, plain_clay, 50, 200) fails :out_of_tolerance(_)
+}
+
+test "a large jar keeps its wall under a flat shoulder" {
+  // Drawn in even steps, this rib left 2.4 mm of the 4.
+  form = Form { ..form_of([(0, 150), (150, 160), (152, 70), (180, 70)]), lines: :straight }
+  expect thinnest_wall(size(form, plain_clay, 100_000, 200)).is_near(4000.0, 30.0)
 }
 
 // Shrinks a rib by the clay's own percentages and adds up thin discs, with none of the program's
