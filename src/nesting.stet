@@ -7,37 +7,45 @@ import ./units { Microns }
 pub const slice_height: Microns = 20
 
 // A fired and glazed bowl. Both lists run from the table to the top of the glaze on the rim.
+//
+// A bowl that stands higher has more room, so whatever decides where one stands errs low.
 pub data Bowl {
   outside: List<Microns>,  // The widest radius in each slice.
   inside: List<Microns>,   // The narrowest radius in each slice, which is 0 in the floor.
-  foot_radius: Microns,
-  foot_slices: Size,  // How many slices have nothing but the bare foot ring.
+  foot_radius: Microns,    // A little less than the real one.
+  foot_slices: Size,       // How many slices have nothing but the bare foot ring.
+  floor_slices: Size,      // How many slices are wholly in the floor and its glaze.
 }
 
 pub fn Bowl.of(form: Form, pot: Pot) -> Bowl {
+  // The slices leave out no height, of the outside or of the hollow.
+  claim result.outside.size * 20 >= pot.outside(:fired).height() + form.glaze()
+  claim (result.inside.size - result.floor_slices) * 20 >= pot.inside(:fired).height()
+
+  // Only the foot is let off, and none of it that the body's glaze can reach.
+  claim result.foot_slices == 0 or result.foot_slices * 20 + form.glaze() <= form.foot()
+
   (inside, outside) = (pot.inside(:fired), pot.outside(:fired))
-  floor = outside.height() - inside.height()
-  slices = (outside.height() + form.glaze()).ceil_div(slice_height)
+  floor_slices = Size((outside.height() - inside.height() + form.glaze()) / slice_height)
 
   // With half a slice more, the coat at a slice's middle covers the real one all through the slice.
   half = slice_height / 2
   coat = form.glaze() + half
   Bowl {
     outside: List.filled_by(
-      slices,
+      (outside.height() + form.glaze()).ceil_div(slice_height),
       at => outside.coat_radius(at * slice_height + half, coat, :outward),
     ),
-    inside: List.filled_by(slices, at => {
-      above_floor = at * slice_height - floor
-      if above_floor < form.glaze() {
-        0
-      } else {
-        inside.coat_radius(above_floor + half, coat, :inward)
-      }
-    }),
-    foot_radius: outside.base_radius(),
+    // The hollow's slices start at the top of the floor's glaze, where a flat base stands.
+    inside: List.filled(floor_slices, 0) + List.filled_by(
+      inside.height().ceil_div(slice_height),
+      at => inside.coat_radius(form.glaze() + at * slice_height + half, coat, :inward),
+    ),
+    // That thicker coat mustn't stop a foot which would slide on down a steep wall.
+    foot_radius: outside.base_radius() - slice_height,
     // The glaze under the body hangs down beside the top of the foot.
     foot_slices: max(form.foot() - form.glaze(), 0) / slice_height,
+    floor_slices,
   }
 }
 
@@ -48,10 +56,12 @@ spec fn passes(radius: Int, bowl: Bowl, slice: Int) -> Bool {
   }
 }
 
-// The small bowl's foot goes down to this slice of the large one, and no further.
+// The small bowl's foot passes every slice of the large one above this one. It stops somewhere in
+// this one, or else on the floor below it.
 spec fn rests(small: Bowl, large: Bowl, seat: Int) -> Bool {
-  passes(small.foot_radius, large, seat)
-    and (seat == 0 or not passes(small.foot_radius, large, seat - 1))
+  seat >= large.floor_slices
+    and passes(small.foot_radius, large, seat + 1)
+    and (seat == large.floor_slices or not passes(small.foot_radius, large, seat))
 }
 
 // Above its foot, the small bowl keeps this gap at every height, where it stands and on its way in.
@@ -73,12 +83,12 @@ fn Bowl.openings(self) -> List<Microns> {
   openings
 }
 
-// Returns the slice of the large bowl on which the small one's foot comes to rest.
+// Returns the slice of the large bowl in which the small one's foot comes to rest.
 fn seat(small: Bowl, large: Bowl) -> Size {
   claim rests(small, large, result)
 
-  too_narrow = large.inside.find_last_where(room => room < small.foot_radius) else return 0
-  too_narrow + 1
+  too_narrow = large.inside.find_last_where(room => room < small.foot_radius) else 0
+  max(too_narrow, large.floor_slices)
 }
 
 // Returns the slice above the table at which each bowl stands, when each is in the one before it.

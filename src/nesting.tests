@@ -35,16 +35,37 @@ test "a bowl that won't go in isn't nested, though nothing touches above its foo
 }
 
 test "a bowl that would fit inside has to pass the mouth too" {
-  closed = Bowl { outside: [12, 12, 12, 7], inside: [0, 10, 10, 5], foot_radius: 9, foot_slices: 0 }
-  small = Bowl { outside: [2, 6], inside: [0, 4], foot_radius: 2, foot_slices: 1 }
+  closed = Bowl {
+    outside: [12, 12, 12, 7],
+    inside: [0, 10, 10, 5],
+    foot_radius: 9,
+    foot_slices: 0,
+    floor_slices: 1,
+  }
+
+  small = Bowl { outside: [2, 6], inside: [0, 4], foot_radius: 2, foot_slices: 1, floor_slices: 1 }
   expect judge([closed, small], 1) == :too_close(1, 0, Pinch { slice: 1, gap: -1 })
   expect judge([Bowl { ..closed, inside: [0, 10, 10, 7] }, small], 1) is :nests(_)
 }
 
 test "a rim that stands above its neighbor has to clear the next bowl out" {
-  large = Bowl { outside: [12; 6], inside: [0, 10, 10, 10, 10, 10], foot_radius: 9, foot_slices: 0 }
-  low = Bowl { outside: [8; 3], inside: [0, 6, 6], foot_radius: 8, foot_slices: 0 }
-  flared = Bowl { outside: [4, 4, 11], inside: [0, 2, 9], foot_radius: 4, foot_slices: 0 }
+  large = Bowl {
+    outside: [12; 6],
+    inside: [0, 10, 10, 10, 10, 10],
+    foot_radius: 9,
+    foot_slices: 0,
+    floor_slices: 1,
+  }
+
+  low = Bowl { outside: [8; 3], inside: [0, 6, 6], foot_radius: 8, foot_slices: 0, floor_slices: 1 }
+  flared = Bowl {
+    outside: [4, 4, 11],
+    inside: [0, 2, 9],
+    foot_radius: 4,
+    foot_slices: 0,
+    floor_slices: 1,
+  }
+
   expect judge([large, low, flared], 1) == :too_close(2, 0, Pinch { slice: 2, gap: -1 })
 }
 
@@ -52,6 +73,14 @@ test "well spaced bowls nest, and closed or nearly equal ones don't" {
   expect judged(Shape.round_bowl.form(), [900, 500, 250]) is :nests(_)
   expect judged(form_of([(0, 50), (20, 100), (60, 104)]), [500, 480]) is not :nests(_)
   expect judged(Shape.moon_jar.form(), [2000, 500]) is :too_close(1, 0, _)
+}
+
+test "a foot that slides down a steep wall takes the body down with it" {
+  // The small foot comes to rest in the large bowl's stem, which is all but upright. Its body then
+  // runs into the large one's, but would clear if the foot stopped a little higher.
+  stemmed = form_of([(0, 690), (350, 693), (380, 1090), (900, 2190)])
+  form = Form { ..stemmed, lines: :straight, wall_mm: 3, foot_mm: 5 }
+  expect judged(form, [2228, 1694.4]) is :too_close(1, 0, _)
 }
 
 // Returns places that are no more than 0.2 mm apart along a surface, raised by `lift`.
