@@ -1,5 +1,7 @@
-import ./form { Capacity, Glaze }
+import ./form { Capacity, Glaze, Length }
+import ./outline { Lines }
 import ./profile { Point, Profile }
+import ./ruler { distance_to, radii_at }
 import ./samples { Shape, clay_losing, form_of, plain_clay }
 import ./sizing
 
@@ -75,6 +77,17 @@ test "well spaced bowls nest, and closed or nearly equal ones don't" {
   expect judged(Shape.moon_jar.form(), [2000, 500]) is :too_close(1, 0, _)
 }
 
+test "a bowl with no foot, or one that's lower than its glaze, has to clear from its base up" {
+  // The small cone's base is too wide for the large one's floor. On a foot, it stands on the wall.
+  cone = form_of([(0, 100), (60, 200)])
+  expect judged(Form { ..cone, foot_mm: 6 }, [900, 800]) is :nests(_)
+  for foot_mm in [Length.units(0), Length.units(500)] {
+    form = Form { ..cone, foot_mm }
+    expect judged(form, [900, 800]) is :too_close(1, 0, Pinch { slice: 0..=50, .. })
+    expect judged(form, [900, 400]) is :nests(_)
+  }
+}
+
 test "a foot that slides down a steep wall takes the body down with it" {
   // The small foot comes to rest in the large bowl's stem, which is all but upright. Its body then
   // runs into the large one's, but would clear if the foot stopped a little higher.
@@ -122,4 +135,66 @@ test "in a nesting pair, the two clays are always further apart than their glaze
   expect body.all(
     ((x, y)) => hollow.all(((u, v)) => (x - u) * (x - u) + (y - v) * (y - v) > coats * coats)
   )
+}
+
+type Flare = round | cone | flat_dish | turned_out_lip | stemmed | closed
+
+fn Flare.form(self) -> Form {
+  form_of(match self {
+    :round => [(0, 60), (10, 104), (35, 142), (70, 160)][..]
+    :cone => [(0, 40), (60, 150)][..]
+    :flat_dish => [(0, 120), (3, 220), (14, 260)][..]
+    :turned_out_lip => [(0, 60), (20, 110), (55, 130), (58, 180)][..]
+    :stemmed => [(0, 69), (35, 70), (38, 109), (90, 219)][..]
+    :closed => [(0, 60), (40, 140), (60, 130), (64, 90)][..]
+  })
+}
+
+// Checks that a slice's radius is clear of a surface's glaze from the bottom of the slice to its
+// top, and by no more than a slice. `side` is 1 outside the surface, and -1 inside.
+fn check_slice(surface: Profile, glaze: Microns, bottom: Microns, radius: Microns, side: F64) {
+  for height in bottom..=bottom + 20 by 5 {
+    expect F64(glaze - 1) <= distance_to(surface, radius, height) <= F64(glaze + 21)
+    expect radii_at(surface, height).all(clay => (F64(radius) - clay) * side >= -1.0)
+  }
+}
+
+test "each slice has the worst radius that's in it, whatever the outline, the foot and the glaze" (
+  flare: Flare,
+  lines: Lines,
+  foot: u8,
+  glaze: u8,
+  width_loss: u8,
+  height_loss: u8,
+  first: u8,
+) {
+  set_time_limit(120s)
+  form = Form {
+    ..flare.form(),
+    lines,
+    foot_mm: Length.units([0, 300, 5003][foot % 3]),
+    glaze_mm: Glaze.units(Int(glaze) * 7),
+  }
+
+  pot = sizing.size(form, clay_losing(width_loss, height_loss), 400, 200)
+  (inside, outside) = (pot.inside(:fired), pot.outside(:fired))
+  bowl = Bowl.of(form, pot)
+  for at, radius in bowl.outside {
+    if at % 32 == first % 32 or at == 0 or at == bowl.outside.size - 1 {
+      check_slice(outside, form.glaze(), at * 20, radius, 1.0)
+    }
+  }
+
+  hollow = bowl.inside[bowl.floor_slices..]
+  for at, radius in hollow {
+    if at % 32 == first % 32 or at == 0 or at == hollow.size - 1 {
+      check_slice(inside, form.glaze(), form.glaze() + at * 20, radius, -1.0)
+    }
+  }
+
+  // The floor is no higher than the real one, and the foot is no wider.
+  floor = outside.height() - inside.height() + form.glaze()
+  expect floor - 20 < bowl.floor_slices * 20 <= floor
+  expect bowl.inside[..bowl.floor_slices].all(radius => radius == 0)
+  expect 10 < outside.points[0].radius - bowl.foot_radius <= 20
 }
