@@ -48,7 +48,8 @@ fn closest_pot(form: Form, clay: Clay, wanted: Int) -> Pot {
   height = form.floor() + clay.upward().resize(depth, :wet, :fired)
 
   // Scale just its width to make up for that, and round its wet mouth.
-  width = first_where(1, 2 * largest, scale => holds(form, curve.profile(scale, height), wanted))
+  widest = to_microns(min(F64(2 * largest), F64(largest_mm * microns_per_mm) / curve.aspect()))
+  width = first_where(1, widest, scale => holds(form, curve.profile(scale, height), wanted))
     else fail Misfit.too_large
 
   body = curve.profile(width, height)

@@ -32,6 +32,13 @@ test "a pot that can't be made is refused" {
   expect size(bottle, plain_clay, 50, 200) fails :out_of_tolerance(_)
 }
 
+test "making up for a rounded depth doesn't widen a pot beyond the limit" {
+  // This tray's wet depth is rounded down to 7 mm, at which 15.5 liters would be 2,082 mm wide.
+  tray = form_of([(0, 200), (1, 200)])
+  expect size(tray, plain_clay, 15_500, 200) fails :too_large
+  expect nearest_mm(2 * size(tray, plain_clay, 14_000, 200).outside(:fired).rim_radius()) == 1978
+}
+
 test "a large jar keeps its wall under a flat shoulder" {
   // Drawn in even steps, this rib left 2.4 mm of the 4.
   form = Form { ..form_of([(0, 150), (150, 160), (152, 70), (180, 70)]), lines: :straight }
