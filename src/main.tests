@@ -79,6 +79,72 @@ test "a lid that can't be made, or that isn't on a jar, is refused" with scenari
   })
 }
 
+fn one_jar() -> Text { one_cup.replace(`"cup"`, `"jar"`) }
+
+fn with_setting(studio: Str, setting: Str) -> Text {
+  studio.replace(`"forms"`, "{setting}, \"forms\"")
+}
+
+// Saves the page, and returns the printed lines that have these words, with single spaces.
+fn printed_with(words: Str) -> List<Text> {
+  run_command("studio.json -o page.html").stdout
+    .lines()
+    .filter(line => line.contains(words))
+    .map(line => line.words().list().join(" "))
+}
+
+fn is_on_page(html: Str) -> Bool { read_file("page.html") is some(page) and page.contains(html) }
+
+test "the studio's own waste and density reach the weights" with scenarios {
+  // With no waste the jar is 493.9 g, and its lid is just over 150.
+  with_studio(with_setting(one_jar(), `"waste_percent": 140`), () => {
+    expect printed_with("Weigh") == ["Weigh out 1186 g of clay.", "Weigh out 361 g of clay."]
+    expect is_on_page("out 1186 g") and is_on_page("out 361 g")
+
+    lighter = one_jar().replace(`"shrinkage"`, `"wet_grams_per_ml": 1.52, "shrinkage"`)
+    write_file("studio.json", with_setting(lighter, `"waste_percent": 0`))
+    expect printed_with("Weigh") == ["Weigh out 396 g of clay.", "Weigh out 121 g of clay."]
+  })
+}
+
+test "the studio's own tolerance decides whether a pot is made" with scenarios {
+  // The wall and the glaze close this neck until the bottle holds 3.4% too much.
+  neck = `{"height": 85, "diameter": 10}, {"height": 90, "diameter": 10}], "lines": "straight"`
+  bottle = one_cup.replace("377.491", "340").replace("88}]", "88}, {neck}")
+  with_studio(with_setting(bottle, `"tolerance_percent": 3.5`), () => {
+    expect printed_with("holds") == ["Fired and glazed, it holds 351.7 ml to the brim."]
+
+    refusal = "wetsize: Cup, 340 ml, in Gangjin: with this wall and glaze, the closest pot holds 351.7 ml, which isn't within"
+    write_file("studio.json", with_setting(bottle, `"tolerance_percent": 3.4`))
+    expect run_command("studio.json") == CommandResult { exit_code: 1, stderr: "{refusal} 3.4%\n" }
+
+    write_file("studio.json", bottle)
+    expect run_command("studio.json") == CommandResult { exit_code: 1, stderr: "{refusal} 2%\n" }
+  })
+}
+
+test "the studio's own style of lid reaches the lid's card" with scenarios {
+  // Fired, the flange may be 80 - 2 × (2 + 2) = 72 mm, and the cover must be 88 + 2 × 10 = 108.
+  style = `"lid": {"play_mm": 2, "overhang_mm": 10, "flange_mm": 12, "rise_mm": 20}`
+  with_studio(one_jar().replace(`"foot_mm": 4`, style), () => {
+    expect printed_with("Flange") == ["Flange, at most 90 85 72", "Flange, depth 15 14 12"]
+    expect printed_with("Cover") == ["Cover, at least 135 129 108"]
+    expect printed_with("Whole height")[1] == "Whole height 45 43 36"
+    expect is_on_page("<td>Flange, at most</td><td>90</td><td>85</td><td>72</td>")
+    expect is_on_page("<td>Cover, at least</td><td>135</td><td>129</td><td>108</td>")
+  })
+}
+
+test "a mouth that's too narrow for its lid's play is refused" with scenarios {
+  with_studio(
+    one_jar().replace("377.491", "10").replace(`"foot_mm": 4`, `"lid": {"play_mm": 8}`),
+    () => {
+      stderr = "wetsize: Cup, 10 ml, in Gangjin: the mouth is too narrow for a flange as thick as the wall\n"
+      expect run_command("studio.json") == CommandResult { exit_code: 1, stderr }
+    },
+  )
+}
+
 test "each form makes a set in each of its clays, from the largest piece down" with scenarios {
   with_studio(example, () => {
     titles = run_command("studio.json").stdout.lines().filter(line => line.starts_with("No. "))
