@@ -56,29 +56,30 @@ spec fn is_drawn_with(outline: Profile, flange_mm: Int, cover_mm: Int, depth: In
     and end.height == root.height + depth
 }
 
+// The flange never jams. At every height that it reaches, there's room on each side for both glazes
+// and the play. It keeps as much below it, even if it's made a millimeter too deep.
+pub spec fn Lid.goes_into(self, jar: Pot, form: Form) -> Bool {
+  (mouth, style) = (jar.inside(:fired), form.lid_style())
+  clearance = 2 * form.glaze_mm.units + style.play_mm.units
+  level = mouth.height() - style.flange_mm.units - 1000 - clearance
+  level > 0 and admits(mouth, level, @flange.widest(jar.clay.shrinkage) + 2 * clearance)
+}
+
+// The cover can't fall through the mouth, and it overhangs the rim.
+pub spec fn Lid.covers(self, jar: Pot, form: Form) -> Bool {
+  width = @cover.narrowest(jar.clay.shrinkage)
+  width > 2 * jar.inside(:fired).rim_radius()
+    and width >= 2 * (jar.outside(:fired).rim_radius() + form.lid_style().overhang_mm.units)
+}
+
 pub fn fit(form: Form, jar: Pot) -> Lid {
-  spec mouth = jar.inside(:fired)
-  spec style = form.lid_style()
-
-  // The flange never jams. At every height that it reaches, there's room on each side for both
-  // glazes and the play. It keeps as much below it, even if it's made a millimeter too deep.
-  claim if succeeds {
-    clearance = 2 * form.glaze() + style.play_mm.units
-    level = mouth.height() - style.flange_mm.units - 1000 - clearance
-    level > 0 and admits(mouth, level, result.flange.widest(jar.clay.shrinkage) + 2 * clearance)
-  }
-
-  // The cover can't fall through the mouth, and it overhangs the rim.
-  claim if succeeds {
-    width = result.cover.narrowest(jar.clay.shrinkage)
-    width > 2 * mouth.rim_radius()
-      and width >= 2 * (jar.outside(:fired).rim_radius() + style.overhang_mm.units)
-  }
+  claim if succeeds { result.goes_into(jar, form) }
+  claim if succeeds { result.covers(jar, form) }
 
   // The lid is of its jar's clay, and its trimming template has the flange and the cover that are
   // on its card.
   claim if succeeds {
-    depth = jar.clay.upward().resize(style.flange_mm.units, :fired, :trimming)
+    depth = jar.clay.upward().resize(form.lid_style().flange_mm.units, :fired, :trimming)
     result.pot.clay == jar.clay
       and is_drawn_with(result.pot.trimmed, result.flange.trimming, result.cover.trimming, depth)
   }

@@ -140,19 +140,22 @@ pub type Verdict =
   | too_close(inner: Size, outer: Size, Pinch)
   | perched(inner: Size)
 
+// When each bowl stands in the one before it, every bowl clears every larger one.
+pub spec fn all_clear(bowls: [Bowl], gap: Int) -> Bool {
+  at = levels(bowls)
+  at.size == bowls.size and every inner in 0..bowls.size {
+    every outer in 0..inner {
+      clears(bowls[inner], bowls[outer], at[inner] - at[outer], gap)
+    }
+  }
+}
+
 // The bowls go from the largest to the smallest.
 pub fn judge(bowls: [Bowl], gap: Microns) -> Verdict {
   spec at = levels(bowls)
 
   // In a nesting set, every bowl clears every larger one, and is down inside its neighbor.
-  claim if result is :nests(_) {
-    every inner in 0..bowls.size {
-      every outer in 0..inner {
-        clears(bowls[inner], bowls[outer], at[inner] - at[outer], gap)
-      }
-    }
-  }
-
+  claim if result is :nests(_) { all_clear(bowls, gap) }
   claim if result is :nests(_) {
     every i in 1..bowls.size { not is_perched(bowls[i], bowls[i - 1], at[i] - at[i - 1]) }
   }

@@ -14,32 +14,117 @@ pub data Piece { number: Int, wanted: Capacity, pot: Pot, lid: Lid? = none }
 // verdict on nesting.
 pub data PotSet { form: Form, clay: Clay, pieces: List<Piece>, verdict: Verdict? }
 
+// A jar has a lid that fits this very pot, and nothing else has one.
+spec fn is_right_lid(lid: Lid?, form: Form, pot: Pot) -> Bool {
+  own = lid else return form.kind is not :jar
+  form.kind is :jar
+    and own.pot.clay == pot.clay
+    and own.goes_into(pot, form)
+    and own.covers(pot, form)
+}
+
+// The piece is in the set's clay and holds its own capacity, within the studio's tolerance.
+spec fn is_right_piece(piece: Piece, studio: Studio, form: Form, clay: Clay) -> Bool {
+  piece.pot.clay == clay
+    and sizing.is_to_capacity(piece.pot, form, piece.wanted, studio.tolerance_percent.units)
+    and is_right_lid(piece.lid, form, piece.pot)
+}
+
+// Every set of several bowls is judged, and it only nests if these very pots keep the studio's gap.
+spec fn is_right_verdict(verdict: Verdict?, studio: Studio, form: Form, pieces: [Piece]) -> Bool {
+  (verdict is not none) == (form.kind is :bowl and pieces.size >= 2)
+    and if verdict is some(:nests(_)) {
+      nesting.all_clear(bowls_of(form, pieces), studio.nesting_gap_mm.units)
+    } else {
+      true
+    }
+}
+
+// A set has one piece for each of its form's capacities.
+pub spec fn is_right_set(set: PotSet, studio: Studio) -> Bool {
+  opaque
+
+  is_permutation(set.pieces.map(piece => piece.wanted), set.form.capacities_ml)
+    and (every piece in set.pieces { is_right_piece(piece, studio, set.form, set.clay) })
+    and is_right_verdict(set.verdict, studio, set.form, set.pieces)
+}
+
+spec fn is_asked_for(form: Form, clay: Clay, studio: Studio) -> Bool {
+  studio.forms.has(form) and studio.clays.has(clay)
+}
+
 pub fn plan(studio: Studio) -> List<PotSet> {
+  claim if succeeds {
+    every set in result { is_right_set(set, studio) }
+  }
+
+  // Each set is of one of the studio's forms and clays, and there's one for each clay of each form.
+  claim if succeeds {
+    every set in result { is_asked_for(set.form, set.clay, studio) }
+  }
+
+  claim if succeeds { result.size == studio.forms.sum(form => form.clays.size) }
+
   var sets = List<PotSet>(), number = 0
-  for form in studio.forms {
+  for at, form in studio.forms {
+    invariant every set in sets {
+      is_right_set(set, studio) and is_asked_for(set.form, set.clay, studio)
+    }
+
+    invariant sets.size == studio.forms[..at].sum(each => each.clays.size)
+
     for clay in studio.clays_for(form) {
-      var pieces = List<Piece>()
-      for wanted in form.capacities_ml.sorted_by(capacity => -capacity.units) {
-        number += 1
-        pot = sized(studio, form, clay, wanted)
-        pieces.push(Piece { number, wanted, lid: lid_for(form, pot, wanted), pot })
+      invariant every set in sets {
+        is_right_set(set, studio) and is_asked_for(set.form, set.clay, studio)
       }
 
-      sets.push(PotSet { form, clay, verdict: verdict_on(studio, form, pieces), pieces })
+      sets.push(make_set(studio, form, clay, number + 1))
+      number += form.capacities_ml.size
     }
   }
 
   sets
 }
 
+fn make_set(studio: Studio, form: Form, clay: Clay, first_number: Int) -> PotSet {
+  claim if succeeds {
+    identical(result.form, form) and identical(result.clay, clay) and is_right_set(result, studio)
+  }
+
+  var pieces = List<Piece>()
+  capacities = form.capacities_ml.sorted_by(capacity => -capacity.units)
+  for at, wanted in capacities {
+    invariant pieces.map(piece => piece.wanted) == capacities[..at]
+    invariant every piece in pieces { is_right_piece(piece, studio, form, clay) }
+
+    pot = sized(studio, form, clay, wanted)
+    pieces.push(Piece { number: first_number + at, wanted, lid: lid_for(form, pot, wanted), pot })
+  }
+
+  PotSet { form, clay, verdict: verdict_on(studio, form, pieces), pieces }
+}
+
 fn verdict_on(studio: Studio, form: Form, pieces: [Piece]) -> Verdict? {
+  claim is_right_verdict(result, studio, form, pieces)
+
   if form.kind is not :bowl or pieces.size < 2 { return none }
-  nesting.judge(pieces.map(piece => Bowl.of(form, piece.pot)), studio.nesting_gap_mm.units)
+  nesting.judge(bowls_of(form, pieces), studio.nesting_gap_mm.units)
+}
+
+fn bowls_of(form: Form, pieces: [Piece]) -> List<Bowl> {
+  claim result.size == pieces.size
+  claim every at, piece in pieces { result[at] == Bowl.of(form, piece.pot) }
+
+  pieces.map(piece => Bowl.of(form, piece.pot))
 }
 
 pub fn PotSet.title(self) -> Text { "{@form.name} in {@clay.name}" }
 
 pub fn PotSet.nesting_note(self) -> Text? {
+  // These words are said of a set that was judged to nest, and of no other.
+  claim (result is some(note) and note.starts_with("A nesting set"))
+    == (@verdict is some(:nests(_)))
+
   match try @verdict {
     :nests(height) => {
       "A nesting set: the glazed bowls clear each other, and stack {nearest_mm(height)} mm high."
@@ -60,6 +145,11 @@ pub fn piece_name(form: Form, clay: Clay, wanted: Capacity) -> Text {
 }
 
 fn sized(studio: Studio, form: Form, clay: Clay, wanted: Capacity) -> Pot {
+  claim if succeeds {
+    result.clay == clay
+      and sizing.is_to_capacity(result, form, wanted, studio.tolerance_percent.units)
+  }
+
   sizing.size(form, clay, wanted, studio.tolerance_percent.units) catch misfit {
     reason = match misfit {
       :too_large => "no pot of this form up to {sizing.largest_mm} mm tall and wide holds that"
@@ -74,6 +164,8 @@ fn sized(studio: Studio, form: Form, clay: Clay, wanted: Capacity) -> Pot {
 }
 
 fn lid_for(form: Form, pot: Pot, wanted: Capacity) -> Lid? {
+  claim if succeeds { is_right_lid(result, form, pot) }
+
   if form.kind is not :jar { return none }
   lid.fit(form, pot) catch misfit {
     reason = match misfit {

@@ -19,12 +19,16 @@ const most_lean: Microns = 1000
 
 pub type Misfit = too_large | out_of_tolerance(closest_microliters: Int)
 
+// Shrunk and glazed, the template holds what was asked for, within hundredths of a percent.
+pub spec fn is_to_capacity(pot: Pot, form: Form, wanted: Capacity, tolerance: Int) -> Bool {
+  held = pot.capacity(form.glaze_mm.units, form.headroom_mm.units)
+  (held - wanted.units).abs() * 10_000 <= wanted.units * tolerance
+}
+
 // `tolerance` is in hundredths of a percent.
 pub fn size(form: Form, clay: Clay, wanted: Capacity, tolerance: Int) -> Pot {
-  // Shrunk and glazed, the template holds what was asked for.
   claim if succeeds {
-    (result.capacity(form.glaze(), form.headroom()) - wanted.units).abs() * 10_000
-      <= wanted.units * tolerance
+    result.clay == clay and is_to_capacity(result, form, wanted, tolerance)
   }
 
   pot = closest_pot(form, clay, wanted.units)

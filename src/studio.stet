@@ -34,6 +34,12 @@ pub fn read(text: Str) -> Studio {
 
 // Returns the clays that a form is made in, in the form's order.
 pub fn Studio.clays_for(self, form: Form) -> List<Clay> {
+  claim if succeeds {
+    result.size == form.clays.size and every at, clay in result {
+      @clays.has(clay) and unicode.name_key(clay.name) == unicode.name_key(form.clays[at])
+    }
+  }
+
   form.clays.map(name => {
     key = unicode.name_key(name)
     @clays.first_where(clay => unicode.name_key(clay.name) == key)
