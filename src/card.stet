@@ -30,7 +30,17 @@ pub fn for_piece(form: Form, piece: Piece, waste: Int) -> Card {
   }
 }
 
+spec fn shows(row: Row, label: Str, calipers: Calipers) -> Bool {
+  row.label == label
+    and (row.wet, row.trimming, row.fired) == (calipers.wet, calipers.trimming, calipers.fired)
+}
+
 pub fn for_lid(form: Form, jar: Piece, lid: Lid, waste: Int) -> Card {
+  // The card has the very figures that were proved to fit the jar.
+  claim result.rows.size >= 2
+    and shows(result.rows[0], "Flange, at most", lid.flange)
+    and shows(result.rows[1], "Cover, at least", lid.cover)
+
   pot = lid.pot
   Card {
     title: "Lid for No. {jar.number}: {piece_name(form, pot.clay, jar.wanted)}",

@@ -23,6 +23,21 @@ fn run(options: Options) {
   // Nothing is saved unless every piece can be made.
   claim before io.save(_, _) { plan returned _ }
 
+  // What's saved and printed is the plan for the studio that was read, with that studio's waste.
+  claim before io.save(_, page) {
+    last studio.read returned given
+      and last plan(planned) returned made
+      and identical(planned, given)
+      and page == booklet(made, given.waste_percent.units).text().bytes
+  }
+
+  claim before io.write_stdout(cards) {
+    last studio.read returned given
+      and last plan(planned) returned made
+      and identical(planned, given)
+      and cards == report(made, given.waste_percent.units).bytes
+  }
+
   source = options.studio.path()
   described = studio.read(io.read_text(source))
   sets = plan(described)

@@ -53,6 +53,8 @@ pub fn Profile.resized(self, clay: Clay, from: Stage, to: Stage) -> Profile {
 pub fn Profile.leaned(self, at_base: Microns, at_rim: Microns) -> Profile {
   require @height() > 0
 
+  claim result.height() == @height() and result.rim_radius() == @rim_radius() + at_rim
+
   top = @height()
   points = @points.map(point => Point {
     ..point,
@@ -64,6 +66,8 @@ pub fn Profile.leaned(self, at_base: Microns, at_rim: Microns) -> Profile {
 
 pub fn Profile.stretched_to(self, height: Microns) -> Profile {
   require @height() > 0, height > 0
+
+  claim result.height() == height
 
   before = @height()
   Profile {

@@ -25,11 +25,18 @@ pub spec fn is_to_capacity(pot: Pot, form: Form, wanted: Capacity, tolerance: In
   (held - wanted.units).abs() * 10_000 <= wanted.units * tolerance
 }
 
+spec fn is_to_gauge(rib: Profile) -> Bool {
+  rib.height() % 1000 == 0 and 2 * rib.rim_radius() % 1000 == 0
+}
+
 // `tolerance` is in hundredths of a percent.
 pub fn size(form: Form, clay: Clay, wanted: Capacity, tolerance: Int) -> Pot {
   claim if succeeds {
     result.clay == clay and is_to_capacity(result, form, wanted, tolerance)
   }
+
+  // The rib is drawn to a gauge in whole millimeters, so the card's figures aren't rounded.
+  claim if succeeds { is_to_gauge(result.rib) }
 
   pot = closest_pot(form, clay, wanted.units)
   microliters = pot.capacity(form.glaze(), form.headroom())
@@ -41,6 +48,8 @@ pub fn size(form: Form, clay: Clay, wanted: Capacity, tolerance: Int) -> Pot {
 }
 
 fn closest_pot(form: Form, clay: Clay, wanted: Int) -> Pot {
+  claim if succeeds { result.clay == clay and is_to_gauge(result.rib) }
+
   curve = Curve.through(form.outline, form.lines)
 
   // Scale the whole form until it holds enough, and round its wet depth.
@@ -77,6 +86,10 @@ data Draft { body: Profile, rib: Profile, at_rim: Microns }
 
 // Leans the inside and the outside together, which all but keeps the wall's thickness.
 fn Draft.leaned(self, form: Form, clay: Clay, at_base: Microns) -> Pot {
+  claim result.clay == clay
+  claim result.rib.height() == @rib.height()
+    and result.rib.rim_radius() == @rib.rim_radius() + @at_rim
+
   at_floor = at_base + (@at_rim - at_base) * form.floor() / @body.height()
   across = clay.across()
   body = @body.leaned(across.resize(at_base, :wet, :fired), across.resize(@at_rim, :wet, :fired))
