@@ -15,28 +15,65 @@ import re
 import subprocess
 
 EXAMPLE = pathlib.Path(__file__).resolve().parent.parent / "examples" / "studio.json"
+STAGES = ["wet", "trimming", "fired"]
+DEFAULT_LID = {"play_mm": 0.5, "flange_mm": 6, "overhang_mm": 2, "rise_mm": 8}
 checked = collections.Counter()
+
+
+def read_points(svg, tag):
+    return [tuple(map(float, pair.split(","))) for pair in re.search(f'<{tag} points="(.*?)"', svg)[1].split()]
 
 
 def read_templates(page):
     """Returns each template's working edge, as (radius, height) in printed millimeters."""
-    templates = {}
+    parts = collections.defaultdict(list)
     for name, svg in re.findall(r"<figcaption>([^:<]*).*?(<svg.*?</svg>)", page, re.S):
-        width, height, box = re.search(r'width="(\d+)mm" height="(\d+)mm" viewBox="(.*?)"', svg).groups()
-        assert box.split()[2:] == [width, height], f"{name} isn't full size"
-        assert int(width) <= 186 and int(height) <= 250, f"{name} doesn't fit the paper"
-        pairs = [pair.split(",") for pair in re.search(r'<polyline points="(.*?)"', svg)[1].split()]
-        templates[name] = [(float(x), float(pairs[0][1]) - float(y)) for x, y in pairs]
+        parts[name].append(svg)
+
+    templates = {}
+    for name, svgs in parts.items():
+        edge, cutout = read_points(svgs[0], "polyline"), read_points(svgs[0], "polygon")
+        assert cutout[: len(edge)] == edge, f"{name} isn't cut along its working edge"
+        assert all(read_points(svg, "polyline") == edge for svg in svgs), f"{name}'s parts differ"
+        check_windows(name, [read_window(name, svg) for svg in svgs], cutout)
+        templates[name] = [(x, edge[0][1] - y) for x, y in edge]
     return templates
 
 
-def read_cards(page):
-    """Returns each card's grams and rows. `int` refuses any length that isn't whole."""
-    cards = {}
-    for title, card in re.findall(r"<h3>(.*?):(.*?)</table>", page, re.S):
-        rows = re.findall(r"<tr><td>(.*?)</td><td>(.*?)</td><td>(.*?)</td><td>(.*?)</td>", card)
-        cards[title] = {label: [int(cell) for cell in cells] for label, *cells in rows}
-        cards[title]["grams"] = int(re.search(r"Weigh out (\d+) g", card)[1])
+def read_window(name, svg):
+    width, height, box = re.search(r'width="(\d+)mm" height="(\d+)mm" viewBox="(.*?)"', svg).groups()
+    assert box.split()[2:] == [width, height], f"{name} isn't full size"
+    assert int(width) <= 186 and int(height) <= 250, f"{name} doesn't fit the paper"
+    x, y = map(int, box.split()[:2])
+    return (x, x + int(width)), (y, y + int(height))
+
+
+def check_windows(name, windows, cutout):
+    """Checks that a template's parts make a full grid, which overlaps and has the whole cutout."""
+    columns, rows = (sorted(set(spans)) for spans in zip(*windows))
+    assert windows == [(column, row) for row in rows for column in columns], f"{name} lacks a part"
+    for spans, places in zip((columns, rows), zip(*cutout)):
+        assert spans[0][0] < min(places) and max(places) < spans[-1][1], f"{name} runs off the paper"
+        assert all(before[1] - after[0] == 10 for before, after in zip(spans, spans[1:]))
+    checked["templates in parts"] += len(windows) > 1
+
+
+Card = collections.namedtuple("Card", "grams holds rows")
+
+
+def read_card(text, row_pattern):
+    """`int` refuses any length that isn't whole."""
+    holds = re.search(r"it holds ([\d.]+) ml", text)
+    rows = {label: [int(cell) for cell in cells] for label, *cells in re.findall(row_pattern, text)}
+    return Card(int(re.search(r"Weigh out (\d+) g", text)[1]), holds and float(holds[1]), rows)
+
+
+def read_cards(page, printed):
+    """Returns each card, which has to be the same on the page and in the terminal."""
+    row = r"<tr><td>(.*?)</td><td>(.*?)</td><td>(.*?)</td><td>(.*?)</td>"
+    cards = {title: read_card(card, row) for title, card in re.findall(r"<h3>(.*?):(.*?)</table>", page, re.S)}
+    blocks = re.findall(r"^((?:Lid for )?No\. \d+):(.*?\n)$", printed + "\n", re.S | re.M)
+    assert cards == {title: read_card(card, r"  (.*?) +(\d+) +(\d+) +(\d+)\n") for title, card in blocks}
     return cards
 
 
@@ -80,54 +117,137 @@ def heights(low, high, steps=300):
     return [low + (high - low) * i / steps for i in range(steps + 1)]
 
 
-def check_weight(card, rib, trimmed, clay):
+def widest(edge):
+    return 2 * max(radius for radius, _ in edge)
+
+
+def at_each_stage(clay, rib, trimmed):
+    """Yields the inside, the outside, and what a fired width and a fired height of 1 measure."""
+    for stage in STAGES:
+        [unit] = resized([(1, 1)], clay, "fired", stage)
+        yield resized(rib, clay, "wet", stage), resized(trimmed, clay, "trimming", stage), *unit
+
+
+def check_rows(rows, measured):
+    """Checks that there's a row for each length that was measured at each stage, and no other."""
+    assert list(rows) == list(measured[0]), f"the rows are {list(rows)}"
+    for label, figures in rows.items():
+        lengths = [stage[label] for stage in measured]
+        assert all(abs(a - b) <= 0.503 for a, b in zip(figures, lengths)), f"{label}: {figures}, {lengths}"
+
+
+def piece_lengths(form, has_belly, has_foot_ring, inside, outside, across, up):
+    lengths = {"Gauge: mouth, inside": 2 * inside[-1][0], "Gauge: depth, inside": inside[-1][1]}
+    if has_belly:
+        lengths |= {"Belly, inside": widest(inside), "Belly, outside": widest(outside)}
+
+    # An outside template starts with its upright foot, even if that has no height.
+    (base, _), (top_of_foot, foot) = outside[:2]
+    assert base == top_of_foot and abs(foot / up - form.get("foot_mm", 0)) < 0.003
+    below = outside[-1][1] - inside[-1][1]
+    assert abs((below - foot) / up - form.get("floor_mm", form["wall_mm"])) < 0.005
+    wall = form["wall_mm"] * across
+    lengths |= {"Rim, outside": 2 * outside[-1][0], "Whole height": outside[-1][1], "Wall": wall, "Floor": below - foot}
+    if foot == 0:
+        return lengths | {"Base, outside": 2 * base}
+
+    lengths |= {"Floor and foot": below, "Foot, height": foot, "Foot, outside": 2 * base}
+    return lengths | ({"Foot, inside": 2 * (base - wall)} if has_foot_ring else {})
+
+
+def lid_lengths(inside, outside, _across, _up):
+    return {
+        "Flange, depth": outside[-1][1] - outside[-2][1],
+        "Whole height": outside[-1][1],
+        "Wall": outside[-1][0] - inside[-1][0],
+        "Gauge: mouth, inside": 2 * inside[-1][0],
+        "Gauge: depth, inside": inside[-1][1],
+    }
+
+
+def check_wall(form, inside, outside):
+    """Checks that the wall fits between a pot's fired templates, with none to spare."""
+    floor = outside[-1][1] - inside[-1][1]
+    thinner, thicker = (Glazed(outside, form["wall_mm"] + more, -1) for more in (-0.1, 0.1))
+    assert all(radius <= thinner.radius(floor + height) for radius, height in inside), "the wall is too thin"
+    assert inside[-1][0] >= thicker.radius(outside[-1][1]), "the wall is too thick"
+
+
+def check_weight(studio, card, rib, trimmed, clay):
     body = volume(resized(trimmed, clay, "trimming", "wet")) - volume(rib)
-    assert -0.1 <= card["grams"] - body * clay.get("wet_grams_per_ml", 1.9) * 1.2 < 1.1
+    grams = body * clay.get("wet_grams_per_ml", 1.9) * (1 + studio.get("waste_percent", 20) / 100)
+    assert -0.1 <= card.grams - grams < 1.1, f"it needs {grams} g, and not {card.grams}"
 
 
-def check_piece(form, clay, wanted, card, rib, trimmed):
-    glaze = form["glaze_mm"]
-    inside = Glazed(resized(rib, clay, "wet", "fired"), glaze, -1)
-    levels = heights(glaze, inside.top - form.get("headroom_mm", 0))
+def check_piece(studio, form, clay, wanted, card, rib, trimmed):
+    stages = list(at_each_stage(clay, rib, trimmed))
+    fired_inside, fired_outside, *_ = stages[-1]
+
+    # A studio that asks for less than 0.1% is measured more finely, and held to it.
+    tolerance = min(studio.get("tolerance_percent", 2) / 100, 0.001)
+    inside = Glazed(fired_inside, form["glaze_mm"], -1)
+    levels = heights(form["glaze_mm"], inside.top - form.get("headroom_mm", 0), round(0.3 / tolerance))
     holds = volume([(inside.radius(level), level) for level in levels])
-    assert abs(holds / wanted - 1) <= 0.001, f"it holds {holds} ml, and not {wanted}"
+    assert abs(holds / wanted - 1) <= tolerance, f"it holds {holds} ml, and not {wanted}"
+    assert abs(card.holds - holds) <= 0.05 + wanted * tolerance
 
-    assert abs(card["Gauge: mouth, inside"][0] - 2 * rib[-1][0]) < 1e-6
-    assert abs(card["Gauge: depth, inside"][0] - rib[-1][1]) < 1e-6
-    assert abs(card["Rim, outside"][1] - 2 * trimmed[-1][0]) <= 0.501
-    assert abs(card["Whole height"][1] - trimmed[-1][1]) <= 0.501
-    check_weight(card, rib, trimmed, clay)
+    assert abs(card.rows["Gauge: mouth, inside"][0] - 2 * rib[-1][0]) < 1e-6
+    assert abs(card.rows["Gauge: depth, inside"][0] - rib[-1][1]) < 1e-6
+    has_belly = widest(rib) - 2 * rib[-1][0] > 0.499
+    has_foot_ring = fired_outside[0][0] - form["wall_mm"] >= 0.25
+    check_rows(card.rows, [piece_lengths(form, has_belly, has_foot_ring, *stage) for stage in stages])
+    check_wall(form, fired_inside, fired_outside)
+    check_weight(studio, card, rib, trimmed, clay)
     checked["pieces"] += 1
 
 
-def check_lid(form, clay, card, jar_rib, rib, trimmed):
+def check_wet_outside(clay, wet, trimmed):
+    shrunk = resized(wet, clay, "wet", "trimming")
+    assert len(shrunk) == len(trimmed) and all(math.dist(a, b) < 0.002 for a, b in zip(shrunk, trimmed))
+
+
+def check_lid(studio, form, clay, card, jar_rib, jar_trimmed, rib, trimmed):
+    style, rows = DEFAULT_LID | form.get("lid", {}), dict(card.rows)
+    flanges, covers = rows.pop("Flange, at most"), rows.pop("Cover, at least")
+    stages = list(at_each_stage(clay, rib, trimmed))
+    check_rows(rows, [lid_lengths(*stage) for stage in stages])
+
     jar = Glazed(resized(jar_rib, clay, "wet", "fired"), form["glaze_mm"], -1)
-    mouth = 2 * min(jar.radius(level) for level in heights(jar.top - 6, jar.top))
-    for column, stage in enumerate(["wet", "trimming"]):
-        shrink = left(clay, "fired")[0] / left(clay, stage)[0]
-        spare = mouth - card["Flange, at most"][column] * shrink - 2 * form["glaze_mm"]
-        assert 0.99 <= spare < 3, f"the lid has {spare} mm to spare"
-        assert card["Cover, at least"][column] * shrink > mouth + 2 * form["wall_mm"]
-    assert 2 * trimmed[-1][0] == card["Flange, at most"][1]
-    check_weight(card, rib, trimmed, clay)
+    mouth = 2 * min(jar.radius(level) for level in heights(jar.top - style["flange_mm"], jar.top))
+    rim = 2 * resized(jar_trimmed, clay, "trimming", "fired")[-1][0]
+    for flange, cover, (_, outside, across, _) in zip(flanges, covers, stages):
+        spare = mouth - flange / across - 2 * form["glaze_mm"] - 2 * style["play_mm"]
+        assert -0.01 <= spare < 2, f"the lid has {spare} mm to spare, beyond its play"
+        assert cover / across > mouth + 2 * form["wall_mm"]
+        assert -0.01 <= cover / across - rim - 2 * style["overhang_mm"] < 1.01
+
+        # Each figure is rounded to the safe side by itself, so it can be a step from the template.
+        assert abs(flange - 2 * outside[-1][0]) < 1.1 and abs(cover - widest(outside)) < 1.1
+    assert (flanges[1], covers[1]) == (2 * trimmed[-1][0], widest(trimmed))
+
+    inside, outside, *_ = stages[-1]
+    assert abs(outside[-1][1] - outside[-2][1] - style["flange_mm"]) < 0.003
+    assert abs(outside[-1][1] - style["rise_mm"] - form["wall_mm"] - style["flange_mm"]) < 0.005
+    check_wall(form, inside, outside)
+    check_weight(studio, card, rib, trimmed, clay)
     checked["lids"] += 1
 
 
 def smallest_gap(form, clay, large_rib, small_trimmed):
     """Stands the small bowl in the large one, and measures between their glazes."""
-    glaze, foot = form["glaze_mm"], form["foot_mm"]
+    glaze, foot = form["glaze_mm"], form.get("foot_mm", 0)
     large = Glazed(resized(large_rib, clay, "wet", "fired"), glaze, -1)
     small = Glazed(resized(small_trimmed, clay, "trimming", "fired"), glaze, 1)
     seat = next(at for at in heights(glaze, large.top, 5000) if large.radius(at) >= small.dots[0][1])
-    levels = heights(foot - glaze, min(small.top, large.top - seat))
+    levels = heights(max(foot - glaze, 0), min(small.top, large.top - seat))
     return min(large.radius(seat + level) - small.radius(level) for level in levels)
 
 
 def check_studio(studio):
     pathlib.Path("studio.json").write_text(json.dumps(studio))
-    subprocess.run([os.environ["PROGRAM"], "studio.json", "-o", "page.html"], check=True, stdout=subprocess.DEVNULL)
+    printed = subprocess.check_output([os.environ["PROGRAM"], "studio.json", "-o", "page.html"], encoding="utf-8")
     page = pathlib.Path("page.html").read_text(encoding="utf-8")
-    templates, cards, sections = read_templates(page), read_cards(page), iter(page.split("<section>")[1:])
+    templates, cards, sections = read_templates(page), read_cards(page, printed), iter(page.split("<section>")[1:])
     clays = {clay["name"]: clay for clay in studio["clays"]}
     number = 0
     for form in studio["forms"]:
@@ -138,10 +258,11 @@ def check_studio(studio):
                 name = f"No. {number}"
                 ribs.append(templates[f"{name}, wet inside"])
                 outsides.append(templates[f"{name}, trimming"])
-                check_piece(form, clay, wanted, cards[name], ribs[-1], outsides[-1])
+                check_piece(studio, form, clay, wanted, cards[name], ribs[-1], outsides[-1])
                 if form["kind"] == "jar":
+                    check_wet_outside(clay, templates[f"{name}, wet outside"], outsides[-1])
                     lid = templates[f"{name} lid, wet inside"], templates[f"{name} lid, trimming"]
-                    check_lid(form, clay, cards[f"Lid for {name}"], ribs[-1], *lid)
+                    check_lid(studio, form, clay, cards[f"Lid for {name}"], ribs[-1], outsides[-1], *lid)
 
             section = next(sections)
             if form["kind"] == "bowl":
@@ -164,9 +285,42 @@ def drawn_studio(draw):
     return studio
 
 
+def with_own_figures(studio, draw):
+    """Also draws the figures that the example leaves at their defaults, or never varies."""
+    studio["waste_percent"] = draw.randint(0, 60)
+    for form in studio["forms"]:
+        form["foot_mm"] = draw.choice([0, 0.4, 4.5, 9])
+        form["floor_mm"] = draw.randint(30, 80) / 10
+        if form["kind"] == "jar":
+            form["capacities_ml"].append(draw.randint(8000, 20_000))
+            ranges = {"play_mm": (1, 20), "flange_mm": (20, 90), "overhang_mm": (0, 80), "rise_mm": (0, 250)}
+            form["lid"] = {name: draw.randint(*tenths) / 10 for name, tenths in ranges.items()}
+    return studio
+
+
+def angular_studio():
+    """Has a flat shoulder, a flat lip and a pointed foot, at the finest tolerance."""
+    outlines = {
+        "Shoulder": [(0, 150), (150, 160), (152, 70), (180, 70)],
+        "Lip": [(0, 80), (50, 86), (54, 150), (62, 156)],
+        "Point": [(0, 4), (60, 150)],
+    }
+    common = {"kind": "cup", "clays": ["Icheon"], "capacities_ml": [500, 5000], "lines": "straight"}
+    common |= {"wall_mm": 4, "floor_mm": 8, "foot_mm": 4, "glaze_mm": 1}
+    forms = [
+        {"name": name, "outline": [{"height": height, "diameter": width} for height, width in marks], **common}
+        for name, marks in outlines.items()
+    ]
+    return json.loads(EXAMPLE.read_text(encoding="utf-8")) | {"tolerance_percent": 0.01, "forms": forms}
+
+
+check_studio(angular_studio())
 check_studio(json.loads(EXAMPLE.read_text(encoding="utf-8")))
 draw = random.Random(1)
 for _ in range(20):
     check_studio(drawn_studio(draw))
-assert all(checked[kind] >= 3 for kind in ["pieces", "lids", "nesting", "not nesting"]), checked
+for _ in range(10):
+    check_studio(with_own_figures(drawn_studio(draw), draw))
+kinds = ["pieces", "lids", "nesting", "not nesting", "templates in parts"]
+assert all(checked[kind] >= 3 for kind in kinds), checked
 print(dict(checked))
