@@ -107,10 +107,18 @@ class Glazed:
 
     def radius(self, height):
         low, high = (bisect.bisect(self.dots, (height + way * self.glaze,)) for way in (-1, 1))
-        return self.side * max(
+        reaches = [
             self.side * radius + math.sqrt(max(self.glaze**2 - (at - height) ** 2, 0))
             for at, radius in self.dots[low:high]
-        )
+        ]
+        return self.side * max([self.side * self.bare_radius(height), *reaches])
+
+    def bare_radius(self, height):
+        above = bisect.bisect(self.dots, (height,))
+        if above in (0, len(self.dots)):
+            return self.dots[max(above - 1, 0)][1]
+        (v, u), (y, x) = self.dots[above - 1 : above + 1]
+        return u + (x - u) * (height - v) / (y - v)
 
 
 def heights(low, high, steps=300):
@@ -233,20 +241,49 @@ def check_lid(studio, form, clay, card, jar_rib, jar_trimmed, rib, trimmed):
     checked["lids"] += 1
 
 
-def smallest_gap(form, clay, large_rib, small_trimmed):
-    """Stands the small bowl in the large one, and measures between their glazes."""
-    glaze, foot = form["glaze_mm"], form.get("foot_mm", 0)
+def seat_of(foot_radius, large):
+    """Lowers a foot into a bowl, and returns the height at which it stops."""
+    levels = heights(large.top + large.glaze, large.glaze, 1000)
+    for passed, stopped in zip(levels, levels[1:]):
+        if large.radius(stopped) < foot_radius:
+            while passed - stopped > 1e-5:
+                middle = (passed + stopped) / 2
+                passed, stopped = (passed, middle) if large.radius(middle) < foot_radius else (middle, stopped)
+            return passed
+    return large.glaze
+
+
+def stand(form, clay, large_rib, small_trimmed, slack=0):
+    """Lowers the small bowl into the large one, with its foot narrower and lower by `slack`.
+
+    Returns the smallest gap between their glazes on the way, and the share of its body that's in.
+    """
+    glaze = form["glaze_mm"]
     large = Glazed(resized(large_rib, clay, "wet", "fired"), glaze, -1)
     small = Glazed(resized(small_trimmed, clay, "trimming", "fired"), glaze, 1)
-    seat = next(at for at in heights(glaze, large.top, 5000) if large.radius(at) >= small.dots[0][1])
-    levels = heights(max(foot - glaze, 0), min(small.top, large.top - seat))
-    return min(large.radius(seat + level) - small.radius(level) for level in levels)
+    seat = seat_of(small.dots[0][1] - slack, large) - slack
+    bottom, top = max(form.get("foot_mm", 0) - glaze, 0), small.top + glaze
+
+    # Each height of the small bowl has passed all of the large one that's above it.
+    gap = opening = math.inf
+    for level in sorted([top, *heights(large.top + glaze - seat, bottom, 1000)], reverse=True):
+        if seat + level > large.top + glaze + 1e-9:
+            continue
+        opening = min(opening, large.radius(seat + level))
+        if bottom - 1e-9 <= level <= top:
+            gap = min(gap, opening - small.radius(level))
+    return gap, (large.top + glaze - seat - bottom) / (top - bottom)
+
+
+def print_page(studio):
+    """Returns the page, and what's printed in the terminal."""
+    pathlib.Path("studio.json").write_text(json.dumps(studio))
+    printed = subprocess.check_output([os.environ["PROGRAM"], "studio.json", "-o", "page.html"], encoding="utf-8")
+    return pathlib.Path("page.html").read_text(encoding="utf-8"), printed
 
 
 def check_studio(studio):
-    pathlib.Path("studio.json").write_text(json.dumps(studio))
-    printed = subprocess.check_output([os.environ["PROGRAM"], "studio.json", "-o", "page.html"], encoding="utf-8")
-    page = pathlib.Path("page.html").read_text(encoding="utf-8")
+    page, printed = print_page(studio)
     templates, cards, sections = read_templates(page), read_cards(page, printed), iter(page.split("<section>")[1:])
     clays = {clay["name"]: clay for clay in studio["clays"]}
     number = 0
@@ -266,7 +303,7 @@ def check_studio(studio):
 
             section = next(sections)
             if form["kind"] == "bowl":
-                gap = min(smallest_gap(form, clay, *pair) for pair in zip(ribs, outsides[1:]))
+                gap = min(stand(form, clay, *pair)[0] for pair in zip(ribs, outsides[1:]))
                 nests = "A nesting set" in section
                 assert gap >= 0.99 if nests else gap < 1.1, f"the gap is {gap} mm"
                 checked["nesting" if nests else "not nesting"] += 1
@@ -314,13 +351,14 @@ def angular_studio():
     return json.loads(EXAMPLE.read_text(encoding="utf-8")) | {"tolerance_percent": 0.01, "forms": forms}
 
 
-check_studio(angular_studio())
-check_studio(json.loads(EXAMPLE.read_text(encoding="utf-8")))
-draw = random.Random(1)
-for _ in range(20):
-    check_studio(drawn_studio(draw))
-for _ in range(10):
-    check_studio(with_own_figures(drawn_studio(draw), draw))
-kinds = ["pieces", "lids", "nesting", "not nesting", "templates in parts"]
-assert all(checked[kind] >= 3 for kind in kinds), checked
-print(dict(checked))
+if __name__ == "__main__":
+    check_studio(angular_studio())
+    check_studio(json.loads(EXAMPLE.read_text(encoding="utf-8")))
+    draw = random.Random(1)
+    for _ in range(20):
+        check_studio(drawn_studio(draw))
+    for _ in range(10):
+        check_studio(with_own_figures(drawn_studio(draw), draw))
+    kinds = ["pieces", "lids", "nesting", "not nesting", "templates in parts"]
+    assert all(checked[kind] >= 3 for kind in kinds), checked
+    print(dict(checked))
