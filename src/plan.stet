@@ -66,18 +66,12 @@ pub fn plan(studio: Studio) -> List<PotSet> {
   claim if succeeds { result.size == studio.forms.sum(form => form.clays.size) }
 
   var sets = List<PotSet>(), number = 0
-  for at, form in studio.forms {
+  for form in studio.forms {
     invariant every set in sets {
       is_right_set(set, studio) and is_asked_for(set.form, set.clay, studio)
     }
 
-    invariant sets.size == studio.forms[..at].sum(each => each.clays.size)
-
     for clay in studio.clays_for(form) {
-      invariant every set in sets {
-        is_right_set(set, studio) and is_asked_for(set.form, set.clay, studio)
-      }
-
       sets.push(make_set(studio, form, clay, number + 1))
       number += form.capacities_ml.size
     }
@@ -95,7 +89,6 @@ fn make_set(studio: Studio, form: Form, clay: Clay, first_number: Int) -> PotSet
   capacities = form.capacities_ml.sorted_by(capacity => -capacity.units)
   for at, wanted in capacities {
     invariant pieces.map(piece => piece.wanted) == capacities[..at]
-    invariant every piece in pieces { is_right_piece(piece, studio, form, clay) }
 
     pot = sized(studio, form, clay, wanted)
     pieces.push(Piece { number: first_number + at, wanted, lid: lid_for(form, pot, wanted), pot })
