@@ -87,6 +87,7 @@ test "a lid's two templates leave its wall between them, in any style" (
   form = Form {
     ..jar_form([(0, 88), (84, 88)], style),
     wall_mm: Thickness.units(1000 + Int(wall) * 30),
+    floor_mm: 10,  // This is the jar's alone.
   }
 
   lid = fit(form, sizing.size(form, clay_losing(width_loss, height_loss), 600, 200)).pot

@@ -79,8 +79,13 @@ fn wall_left(outside: Profile, inside: Profile) -> F64 {
   thinnest_wall(Pot { clay: clay_losing(0, 0), rib: inside, trimmed: outside })
 }
 
-test "a hollow goes around a groove that's between two of its steps" {
-  grooved = drawn([(500, 0), (500, 1004), (400, 1004), (400, 1005), (500, 1005), (500, 2001)])
+test "a hollow goes around a groove, wherever in a step it is" {
+  at = each(1000..1040)
+  grooved = each(
+    drawn([(500, 0), (500, at), (400, at), (400, at + 1), (500, at + 1), (500, 2001)]),
+    drawn([(500, 0), (500, at), (497, at + 1), (500, at + 2), (500, 2001)]),
+  )
+
   inside = grooved.hollow(1000, 1000) else panic("it's wide enough")
   expect wall_left(grooved, inside).is_near(1000.0, 25.0)
 }
