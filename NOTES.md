@@ -9,6 +9,9 @@ SPEC.md is a brief, so each of these was decided without the master.
   asks for headroom.
 - **Nested bowls have to touch somewhere. Where?** Each stands on its bare foot ring in the next
   larger one. Everything above the foot has to clear.
+- **What if a bowl has no foot, or one that's lower than its glaze is thick?** Its glaze is taken to
+  be wiped level with its bare base. The base may touch the next bowl's floor, and all else has to
+  clear, so such a bowl doesn't nest if it would stand on the wall.
 - **What kind of lid?** A low dome with no knob, which rests on the rim and has a flange that drops
   into the mouth. It's made of its jar's clay.
 
@@ -30,7 +33,8 @@ SPEC.md is a brief, so each of these was decided without the master.
 - A weight is for the trimmed shape at its wet size, with a solid foot, plus the waste.
 - A foot ring is as thick as the wall. A foot that's too narrow for that is left solid.
 - Bowls don't nest if more than half of one's body stands above the rim of the next.
-- Nesting is worked out in slices of 0.02 mm, each at its worst radius. It's judged within one form
+- Nesting is worked out in slices of 0.02 mm, each at its worst radius, and with each bowl standing
+  as low as it might. So a set that only just clears may be turned down. It's judged within one form
   and one clay, and only for two or more bowls. A set that doesn't nest still gets its templates.
 - Every jar has a lid, as thick as its wall. Both the flange and the mouth count as glazed. A jar is
   refused if it's too shallow for the flange, or its mouth is too narrow for a hollow one.
@@ -41,4 +45,4 @@ SPEC.md is a brief, so each of these was decided without the master.
   tolerance from 0.01 to 50%, waste to 500%, density from 1 to 3, a wall, floor or flange from 1 to
   100 mm, glaze to 10 mm, play from 0.1 to 10 mm, a nesting gap from 0.1 to 100 mm, other lengths
   to 500 mm, and an outline's marks to 100,000. A percentage may have two decimal places, and the
-  rest three. A form isn't scaled beyond 2 m.
+  rest three. A form isn't scaled beyond 2 m, before the gauge's rounding and the lean.

@@ -59,23 +59,35 @@ Start from [examples/studio.json](examples/studio.json). A field with no default
 ## What's proved, checked and tested
 **Proved**
 - A length that's worked back to its wet or trimming size shrinks to that length again.
-- Given bowls that are cut into thin slices, they're called a nesting set only if, above its foot,
-  every slice of each keeps the gap from every larger bowl, where it stands and on its way in. They
-  are only turned down for a fault that they have. Cutting the glazed bowls into slices is only tested.
-- A lid's flange, made to its card's wet or trimming figure, leaves room for both glazes and the play
-  at every point of its own jar's fired profile that's within the flange's depth. Its cover
-  overhangs the rim and can't fall through the mouth. Shrinking the jar's templates to that
-  profile, and copying the figures to the card, are only tested.
+- What's printed and saved is made from the plan for the studio that was read, with its own waste.
+  Each set in that plan has one piece for each of its form's capacities, all in the set's clay.
+  Choosing each form's clays for its sets, and laying out the cards and the page, are only tested.
+- Every piece's rib is drawn to a wet mouth and depth in whole millimeters. A lid's rib isn't.
+- Every jar has a lid in its own clay, and nothing else has one. Made to any of its card's three
+  figures, the flange leaves room for both glazes and the play at every height that it reaches in
+  that jar, and the cover overhangs the rim and can't fall through the mouth. The lid's trimming
+  template has that flange and that cover. Shrinking the jar's templates to its fired profile, and
+  hollowing the lid, are only tested.
+- A set is called "A nesting set" only if its own bowls, cut into thin slices, keep the studio's
+  gap: above its foot, every slice of each clears every larger bowl, where it stands and on its way
+  in. Sliced bowls are only turned down for a fault that they have. The slices leave out no height,
+  and only the bare foot is let off. Each slice's radius, and the floor's height and the foot's width
+  that decide where a bowl stands, are only tested.
 - A large template is divided into parts that overlap and leave nothing out. Drawing is only tested.
+- A weight is rounded up, by less than a gram. The volume of clay behind it is only tested.
 
 **Checked on every run**
-- Each template, shrunk and glazed, holds its capacity within the tolerance, or the run is refused.
-  The volume that this check works out is only tested.
+- Each piece's template, shrunk and glazed, holds that piece's capacity within the studio's
+  tolerance, or the run is refused. It's proved that no piece misses this check. The volume that the
+  check works out is only tested, to 0.01% on pots of 500 ml and more and to 0.1% on smaller ones.
 
 **Only tested**
-- Usual pots and lids aren't refused, and keep their proportions and their wall.
+- Usual pots and lids aren't refused, lids are snug, and pots keep their proportions.
+- The two templates of a pot or a lid leave its wall between them, to a tenth of a millimeter.
 - Cards agree with their templates, in whole millimeters, and their weights are enough.
-- Templates are full size. test/measure_page.py measures the saved page with arithmetic of its own,
-  and checks capacities, weights, lids and nesting from it.
+- Templates are full size, and their parts have the whole shape.
+- test/measure_page.py measures the saved page with arithmetic of its own: every row of every card,
+  every template, and the capacities, weights and lids. test/measure_nesting.py measures pairs of
+  bowls there, on either side of where they start to nest, for seven outlines, with and without feet.
 
 The page's layout hasn't been tried in a browser or on a printer, so measure the grid before you cut.
