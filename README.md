@@ -79,7 +79,7 @@ Start from [examples/studio.json](examples/studio.json). A field with no default
 **Checked on every run**
 - Each piece's template, shrunk and glazed, holds that piece's capacity within the studio's
   tolerance, or the run is refused. It's proved that no piece misses this check. The volume that the
-  check works out is only tested, to 0.01% on pots of 500 ml and more and to 0.1% on smaller ones.
+  check works out is only tested: to 0.1% on usual pots, and to 0.01% on some sharply angled ones.
 
 **Only tested**
 - Usual pots and lids aren't refused, lids are snug, and pots keep their proportions.
