@@ -145,6 +145,33 @@ test "a mouth that's too narrow for its lid's play is refused" with scenarios {
   )
 }
 
+const dish_mouthed_jar = `
+  {"clays": [
+    {"name": "Gangjin", "shrinkage": {"trimming_percent": 5, "fired_percent": 20}}
+  ], "forms": [
+    {"name": "Jar", "kind": "jar", "clays": ["Gangjin"], "capacities_ml": [1300],
+     "outline": [{"height": 0, "diameter": 80}, {"height": 90, "diameter": 160},
+                 {"height": 130, "diameter": 60}, {"height": 140, "diameter": 56},
+                 {"height": 142, "diameter": 96}, {"height": 153, "diameter": 98}],
+     "lines": "straight", "wall_mm": 4, "glaze_mm": 1, "lid": {"flange_mm": 6}}
+  ]}
+  `
+
+test "a lid that could slide off its jar's mouth is refused" with scenarios {
+  // Fired, the mouth is 92 mm wide and 7 mm deep, over a neck of 49. A flange of 6 mm comes too
+  // near the neck to be as wide as the mouth, and a narrow one would have nothing to hold it.
+  with_studio(dish_mouthed_jar, () => {
+    stderr = "wetsize: Jar, 1300 ml, in Gangjin: its lid could slide off the mouth: try a longer or shorter flange, less play or more overhang\n"
+    expect run_command("studio.json") == CommandResult { exit_code: 1, stderr }
+
+    write_file("studio.json", dish_mouthed_jar.replace(`"flange_mm": 6`, `"flange_mm": 4`))
+    expect printed_with("at most") == ["Flange, at most 106 101 85"]
+
+    write_file("studio.json", dish_mouthed_jar.replace(`"flange_mm": 6`, `"flange_mm": 12`))
+    expect printed_with("at most") == ["Flange, at most 55 52 44"]
+  })
+}
+
 test "each form makes a set in each of its clays, from the largest piece down" with scenarios {
   with_studio(example, () => {
     titles = run_command("studio.json").stdout.lines().filter(line => line.starts_with("No. "))
