@@ -72,9 +72,19 @@ pub spec fn Lid.covers(self, jar: Pot, form: Form) -> Bool {
     and width >= 2 * (jar.outside(:fired).rim_radius() + form.lid_style().overhang_mm.units)
 }
 
+// Pushed sideways as far as it goes, the glazed lid still covers the glazed mouth. The flange meets
+// the wall before then, even if it's made half a millimeter too short.
+pub spec fn Lid.stays_on(self, jar: Pot, form: Form) -> Bool {
+  (mouth, shrinkage) = (jar.inside(:fired), jar.clay.shrinkage)
+  level = mouth.height() - form.lid_style().flange_mm.units + 500
+  overlap = @cover.narrowest(shrinkage) + 4 * form.glaze_mm.units - 2 * mouth.rim_radius()
+  not admits(mouth, level, @flange.narrowest(shrinkage) + overlap)
+}
+
 pub fn fit(form: Form, jar: Pot) -> Lid {
   claim if succeeds { result.goes_into(jar, form) }
   claim if succeeds { result.covers(jar, form) }
+  claim if succeeds { result.stays_on(jar, form) }
 
   // The lid is of its jar's clay, and its trimming template has the flange and the cover that are
   // on its card.

@@ -53,6 +53,52 @@ test "any usual jar gets a lid that's snug" (step: u8, width_loss: u8, height_lo
   expect lid.pot.rib.widest_radius() == lid.pot.rib.rim_radius()
 }
 
+// Sets the glazed lid on the glazed rim, and pushes it sideways until its flange meets the wall.
+// Returns how far its cover then reaches past the far side of the mouth.
+fn lap_when_pushed(form: Form, jar: Pot, lid: Lid) -> Microns {
+  (mouth, outline, glazes) = (jar.inside(:fired), lid.pot.outside(:fired), 2 * form.glaze())
+  ledge = mouth.height() + glazes
+  var slide = 0
+  while List
+      .filled_by(21, step => ledge - form.lid_style().flange_mm.units * step / 20)
+      .all(height => distance_to(mouth, outline.rim_radius() + slide, height) > F64(glazes)) {
+    slide += 100
+  }
+
+  outline.widest_radius() + glazes - slide - mouth.rim_radius()
+}
+
+test "whatever the mouth's shape, a lid can't be pushed off it" (
+  width: u8,
+  slope: u8,
+  collar: u8,
+  flange: u8,
+  play: u8,
+  overhang: u8,
+) {
+  set_time_limit(120s)
+  style = LidStyle {
+    play_mm: Play.units(100 + Int(play) * 30),
+    flange_mm: Thickness.units(3000 + Int(flange) * 50),
+    overhang_mm: Length.units(Int(overhang) * 20),
+  }
+
+  // Above the neck, the wall slopes out to an upright collar.
+  (mouth, step) = (61 + Int(width) / 4, 91 + Int(slope) % 12)
+  marks = [(0, 100), (70, 100), (80, 60), (90, 60), (step, mouth), (step + 1 + collar % 20, mouth)]
+  form = jar_form(marks, style)
+  jar = sizing.size(form, plain_clay, 600, 200)
+  lid = fit(form, jar) catch _ { return }
+  expect lap_when_pushed(form, jar, lid) >= 0
+}
+
+test "a usual lid isn't refused, on a lip that turns in or out" {
+  mouth = each(40, 50, 60, 70, 80, 90, 100)
+  form = jar_form([(0, 100), (70, 100), (80, 60), (90, 60), (100, mouth)])
+  jar = sizing.size(form, plain_clay, each(Capacity.units(200_000), Capacity.units(5_000_000)), 200)
+  expect lap_when_pushed(form, jar, fit(form, jar)) >= 0
+}
+
 test "the wall counts where the flange ends between two points" {
   // This jar's inside is one straight line, from 20 mm at the floor to 40 mm at the rim.
   cone = Profile {

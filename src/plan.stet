@@ -21,6 +21,7 @@ spec fn is_right_lid(lid: Lid?, form: Form, pot: Pot) -> Bool {
     and own.pot.clay == pot.clay
     and own.goes_into(pot, form)
     and own.covers(pot, form)
+    and own.stays_on(pot, form)
 }
 
 // The piece is in the set's clay and holds its own capacity, within the studio's tolerance.
