@@ -20,7 +20,7 @@ SPEC.md is a brief, so each of these was decided without the master.
    the tolerance. If it wouldn't, I get no template.
 2. Bowls are called a nesting set only if they clear each other at every height, glaze included,
    both where they stand and on the way in.
-3. Each lid fits its own jar: it goes in without jamming, and it can't fall through.
+3. Each lid fits its own jar: it goes in without jamming, and it can't fall through or slide off.
 4. Every length on a card is a whole number of millimeters, and agrees with the template.
 5. Templates print at full size, however large the pot is.
 6. The weight on a card is enough clay to make the piece.
@@ -38,6 +38,9 @@ SPEC.md is a brief, so each of these was decided without the master.
   and one clay, and only for two or more bowls. A set that doesn't nest still gets its templates.
 - Every jar has a lid, as thick as its wall. Both the flange and the mouth count as glazed. A jar is
   refused if it's too shallow for the flange, or its mouth is too narrow for a hollow one.
+- A flange is sized to the narrowest of the mouth, down to 1 mm, both glazes and the play below its
+  end. So it has more than its play in a mouth that flares. A jar is refused if its lid could slide
+  far enough to uncover the mouth, and may be if the lid would only just stay on.
 - Pieces are numbered in the file's order of forms and clays, and from the largest in each set.
 - Names are compared without regard to case. A repeated name or capacity is refused, and so is a
   field that the program doesn't know.

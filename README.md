@@ -80,6 +80,8 @@ Start from [examples/studio.json](examples/studio.json). A field with no default
 - Each piece's template, shrunk and glazed, holds that piece's capacity within the studio's
   tolerance, or the run is refused. It's proved that no piece misses this check. The volume that the
   check works out is only tested: to 0.1% on usual pots, and to 0.01% on some sharply angled ones.
+- Each lid still covers its jar's mouth when it's pushed sideways as far as it goes, or the run is
+  refused. It's proved that no lid misses this check.
 
 **Only tested**
 - Usual pots and lids aren't refused, lids are snug, and pots keep their proportions.

@@ -11,7 +11,7 @@ pub data Calipers { wet: WholeMm, trimming: WholeMm, fired: WholeMm }
 
 pub data Lid { pot: Pot, flange: Calipers, cover: Calipers }
 
-pub type LidMisfit = jar_too_shallow | mouth_too_narrow
+pub type LidMisfit = jar_too_shallow | mouth_too_narrow | too_loose
 
 const dome_steps = 24
 
@@ -114,6 +114,12 @@ pub fn fit(form: Form, jar: Pot) -> Lid {
   hollow = trimmed.resized(jar.clay, :trimming, :fired).hollow(form.wall(), form.wall())
     else fail LidMisfit.mouth_too_narrow
 
+  // The flange is sized to a little more of the mouth than it reaches, so it's loose if the mouth
+  // narrows there. Rounding can take a millimeter off its width, and half of one off its depth.
+  level = inside.height() - form.lid_style().flange_mm.units + microns_per_mm / 2
+  looseness = 2 * (narrowest_above(inside, level) + 1) - (room - microns_per_mm)
+  if looseness > span + 4 * form.glaze() - 2 * inside.rim_radius() { fail LidMisfit.too_loose }
+
   rib = without_undercut(hollow).resized(jar.clay, :fired, :wet)
   Lid { pot: Pot { clay: jar.clay, rib, trimmed }, flange, cover }
 }
@@ -126,8 +132,14 @@ fn without_undercut(hollow: Profile) -> Profile {
 }
 
 fn narrowest_above(inside: Profile, level: Microns) -> Microns {
+  require level <= inside.height()
+
   claim every diameter: Int {
     if diameter <= 2 * result { admits(inside, level, diameter) }
+  }
+
+  claim every diameter: Int {
+    if diameter >= 2 * (result + 1) { not admits(inside, level, diameter) }
   }
 
   var narrowest = inside.rim_radius()
@@ -147,6 +159,10 @@ fn narrowest_on(low: Point, high: Point, level: Microns) -> Microns {
     if diameter <= 2 * result { line_admits(low, high, level, diameter) }
   }
 
+  claim every diameter: Int {
+    if diameter >= 2 * (result + 1) { not line_admits(low, high, level, diameter) }
+  }
+
   if low.height >= level { return min(low.radius, high.radius) }
   weighted = low.radius * (high.height - level) + high.radius * (level - low.height)
   min(weighted.floor_div(high.height - low.height), high.radius)
@@ -154,6 +170,7 @@ fn narrowest_on(low: Point, high: Point, level: Microns) -> Microns {
 
 fn Calipers.within(room: Microns, shrinkage: Shrinkage) -> Calipers {
   claim result.widest(shrinkage) <= room
+  claim result.narrowest(shrinkage) >= room - 1000
 
   Calipers {
     wet: at_most(room, shrinkage, :wet),

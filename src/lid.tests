@@ -88,7 +88,7 @@ test "whatever the mouth's shape, a lid can't be pushed off it" (
   marks = [(0, 100), (70, 100), (80, 60), (90, 60), (step, mouth), (step + 1 + collar % 20, mouth)]
   form = jar_form(marks, style)
   jar = sizing.size(form, plain_clay, 600, 200)
-  lid = fit(form, jar) catch _ { return }
+  lid = fit(form, jar) catch :too_loose { return }
   expect lap_when_pushed(form, jar, lid) >= 0
 }
 
@@ -136,7 +136,14 @@ test "a lid's two templates leave its wall between them, in any style" (
     floor_mm: 10,  // This is the jar's alone.
   }
 
-  lid = fit(form, sizing.size(form, clay_losing(width_loss, height_loss), 600, 200)).pot
+  jar = sizing.size(form, clay_losing(width_loss, height_loss), 600, 200)
+  fitted = fit(form, jar) catch :too_loose {
+    // The rim and the overhang can't cover the play, with the flange's rounding and the jar's lean.
+    expect style.play_mm.units + 550 > form.wall() + style.overhang_mm.units
+    return
+  }
+
+  lid = fitted.pot
   (inside, outside) = (lid.inside(:fired), lid.outside(:fired))
   expect thinnest_wall(lid).is_near(F64(form.wall()), 15.0)
 

@@ -165,6 +165,9 @@ fn lid_for(form: Form, pot: Pot, wanted: Capacity) -> Lid? {
     reason = match misfit {
       :jar_too_shallow => "the jar is too shallow for its lid's flange"
       :mouth_too_narrow => "the mouth is too narrow for a flange as thick as the wall"
+      :too_loose => {
+        "its lid could slide off the mouth: try a longer or shorter flange, less play or more overhang"
+      }
     }
 
     fail Mistake { message: "{piece_name(form, pot.clay, wanted)}: {reason}" }
