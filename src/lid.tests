@@ -40,6 +40,11 @@ test "a jar that can't take its lid is refused" {
   expect lid_for(jar_form([(0, 100), (70, 100), (80, 18), (100, 18)]), 500) fails :mouth_too_narrow
 }
 
+test "a flange whose bore is too fine for a gauge is refused" {
+  // Fired, this lid would be hollowed out to less than half a millimeter.
+  expect lid_for(jar_form([(0, 88), (84, 88)]), 1.8) fails :mouth_too_narrow
+}
+
 test "any usual jar gets a lid that's snug" (step: u8, width_loss: u8, height_loss: u8) {
   form = Form { ..Shape.moon_jar.form(), kind: :jar }
   clay = clay_losing(width_loss, height_loss)
