@@ -86,6 +86,9 @@ pub fn fit(form: Form, jar: Pot) -> Lid {
   claim if succeeds { result.covers(jar, form) }
   claim if succeeds { result.stays_on(jar, form) }
 
+  // Even when it's fired, the flange's bore is wide enough for a gauge.
+  claim if succeeds { 2 * result.pot.inside(:fired).rim_radius() >= 1000 }
+
   // The lid is of its jar's clay, and its trimming template has the flange and the cover that are
   // on its card.
   claim if succeeds {
