@@ -37,7 +37,7 @@ SPEC.md is a brief, so each of these was decided without the master.
   as low as it might. So a set that only just clears may be turned down. It's judged within one form
   and one clay, and only for two or more bowls. A set that doesn't nest still gets its templates.
 - Every jar has a lid, as thick as its wall. Both the flange and the mouth count as glazed. A jar is
-  refused if it's too shallow for the flange, or its mouth is too narrow for a hollow one.
+  refused if it's too shallow for the flange, or its mouth is too narrow for one with a 1 mm bore.
 - A flange is sized to the narrowest of the mouth, down to 1 mm, both glazes and the play below its
   end. So it has more than its play in a mouth that flares. A jar is refused if its lid could slide
   far enough to uncover the mouth, and may be if the lid would only just stay on.

@@ -124,7 +124,9 @@ pub fn fit(form: Form, jar: Pot) -> Lid {
   if looseness > span + 4 * form.glaze() - 2 * inside.rim_radius() { fail LidMisfit.too_loose }
 
   rib = without_undercut(hollow).resized(jar.clay, :fired, :wet)
-  Lid { pot: Pot { clay: jar.clay, rib, trimmed }, flange, cover }
+  pot = Pot { clay: jar.clay, rib, trimmed }
+  if 2 * pot.inside(:fired).rim_radius() < microns_per_mm { fail LidMisfit.mouth_too_narrow }
+  Lid { pot, flange, cover }
 }
 
 // Under the dome there's room to hollow out past the flange, but a rib couldn't be lifted from
