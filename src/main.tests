@@ -211,6 +211,33 @@ test "one piece that can't be made stops every card" with scenarios {
   })
 }
 
+test "a pot that its wall and glaze close is told so" with scenarios {
+  stderr = "wetsize: Cup, 377.491 ml, in Gangjin: the wall and glaze close this form at its base or neck: widen it there, or thicken the floor\n"
+  pointed = one_cup.replace(`0, "diameter": 88`, `0, "diameter": 0.001`)
+  with_studio(pointed, () => {
+    expect run_command("studio.json") == CommandResult { exit_code: 1, stderr }
+
+    write_file("studio.json", pointed.replace(`"foot_mm": 4`, `"floor_mm": 12`))
+    expect printed_with("holds") == ["Fired and glazed, it holds 377.5 ml to the brim."]
+  })
+}
+
+test "a shallow dish with headroom isn't refused as too large" with scenarios {
+  // Its wet depth is rounded down to less than its glaze and headroom.
+  tray = one_cup.replace("377.491", "3").replace(`"height": 84`, `"height": 6`)
+  with_studio(tray.replace(`"foot_mm": 4`, `"headroom_mm": 8`), () => {
+    expect printed_with("holds") == ["Fired and glazed, it holds 3 ml with its headroom."]
+  })
+}
+
+test "a pot that's refused for a near miss isn't said to hold just what was wanted" with scenarios {
+  cone = one_cup.replace("377.491", "24").replace(`0, "diameter": 88`, `0, "diameter": 11`)
+  with_studio(with_setting(cone, `"tolerance_percent": 0.1`), () => {
+    refusal = run_command("studio.json").stderr
+    expect refusal.contains("the closest pot holds") and not refusal.contains("holds 24 ml")
+  })
+}
+
 test "a mistake in the file exits with 1, and says where it is" with scenarios {
   with_studio(one_cup.replace("20", "70"), () => {
     stderr = "wetsize: line 2: \"clays[0].shrinkage.fired_percent\": must be 0 to 50\n"
