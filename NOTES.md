@@ -27,7 +27,10 @@ SPEC.md is a brief, so each of these was decided without the master.
 
 ## Other rules
 - The wet gauge is rounded first. The pot's width, and a lean of up to 1 mm in its wall, make up for
-  that, so the capacity is all but exact and the proportions are off by about a millimeter.
+  that, so the capacity is all but exact. The depth is rounded up if no width would make up for
+  rounding it down.
+- A pot is hollow from its floor to its rim. If the wall and glaze close a pointed base, a stem or a
+  neck at the size that's wanted, the pot is refused.
 - Lengths on a card go to the nearest millimeter, each by itself, so they may not add up. A lid's
   flange is rounded down and its cover up, at each stage. Weights are rounded up to a gram.
 - A weight is for the trimmed shape at its wet size, with a solid foot, plus the waste.

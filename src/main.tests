@@ -114,7 +114,7 @@ test "the studio's own tolerance decides whether a pot is made" with scenarios {
   with_studio(with_setting(bottle, `"tolerance_percent": 3.5`), () => {
     expect printed_with("holds") == ["Fired and glazed, it holds 351.7 ml to the brim."]
 
-    refusal = "wetsize: Cup, 340 ml, in Gangjin: with this wall and glaze, the closest pot holds 351.7 ml, which isn't within"
+    refusal = "wetsize: Cup, 340 ml, in Gangjin: with this wall and glaze, the closest pot holds 351.662 ml, which isn't within"
     write_file("studio.json", with_setting(bottle, `"tolerance_percent": 3.4`))
     expect run_command("studio.json") == CommandResult { exit_code: 1, stderr: "{refusal} 3.4%\n" }
 

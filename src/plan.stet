@@ -6,7 +6,7 @@ import ./nesting { Bowl, Verdict }
 import ./pot { Pot }
 import ./sizing
 import ./studio { Mistake, Studio }
-import ./units { milliliters, nearest_mm }
+import ./units { nearest_mm }
 
 pub data Piece { number: Int, wanted: Capacity, pot: Pot, lid: Lid? = none }
 
@@ -138,6 +138,8 @@ pub fn piece_name(form: Form, clay: Clay, wanted: Capacity) -> Text {
   "{form.name}, {wanted.text().without_trailing_zeros()} ml, in {clay.name}"
 }
 
+type ExactMl = Decimal(3)
+
 fn sized(studio: Studio, form: Form, clay: Clay, wanted: Capacity) -> Pot {
   claim if succeeds {
     result.clay == clay
@@ -147,9 +149,14 @@ fn sized(studio: Studio, form: Form, clay: Clay, wanted: Capacity) -> Pot {
   sizing.size(form, clay, wanted, studio.tolerance_percent.units) catch misfit {
     reason = match misfit {
       :too_large => "no pot of this form up to {sizing.largest_mm} mm tall and wide holds that"
+      :closed => {
+        "the wall and glaze close this form at its base or neck: widen it there, or thicken the floor"
+      }
       :out_of_tolerance(closest) => {
+        // To a tenth, a near miss would seem to be within the tolerance.
+        held = ExactMl.units(closest).text().without_trailing_zeros()
         tolerance = studio.tolerance_percent.text().without_trailing_zeros()
-        "with this wall and glaze, the closest pot holds {milliliters(closest)} ml, which isn't within {tolerance}%"
+        "with this wall and glaze, the closest pot holds {held} ml, which isn't within {tolerance}%"
       }
     }
 

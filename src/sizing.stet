@@ -17,7 +17,7 @@ pub const largest_mm = 2000
 // How far the base may move in or out to make up for rounding the mouth.
 const most_lean: Microns = 1000
 
-pub type Misfit = too_large | out_of_tolerance(closest_microliters: Int)
+pub type Misfit = too_large | closed | out_of_tolerance(closest_microliters: Int)
 
 // Shrunk and glazed, the template holds what was asked for, within hundredths of a percent.
 pub spec fn is_to_capacity(pot: Pot, form: Form, wanted: Capacity, tolerance: Int) -> Bool {
@@ -40,6 +40,7 @@ pub fn size(form: Form, clay: Clay, wanted: Capacity, tolerance: Int) -> Pot {
 
   pot = closest_pot(form, clay, wanted.units)
   microliters = pot.capacity(form.glaze(), form.headroom())
+  if microliters == 0 { fail Misfit.closed }
   if (microliters - wanted.units).abs() * whole > wanted.units * tolerance {
     fail Misfit.out_of_tolerance(microliters)
   }
@@ -55,15 +56,19 @@ fn closest_pot(form: Form, clay: Clay, wanted: Int) -> Pot {
   // Scale the whole form until it holds enough, and round its wet depth.
   largest = to_microns(F64(largest_mm * microns_per_mm) / max(curve.aspect(), 1.0))
   exact = first_where(1, largest, scale => holds(form, curve.profile(scale, scale), wanted))
-    else fail Misfit.too_large
+    else fail misfit_of(form, curve.profile(largest, largest))
 
-  depth = to_whole_mm(clay.upward().resize(exact - form.floor(), :fired, :wet))
-  height = form.floor() + clay.upward().resize(depth, :wet, :fired)
+  nearest = to_whole_mm(clay.upward().resize(exact - form.floor(), :fired, :wet))
+
+  // It's rounded up if no width would make up for rounding it down.
+  widest = to_microns(min(F64(2 * largest), F64(largest_mm * microns_per_mm) / curve.aspect()))
+  is_deep_enough = holds(form, curve.profile(widest, body_height(form, clay, nearest)), wanted)
+  depth = if is_deep_enough { nearest } else { nearest + microns_per_mm }
+  height = body_height(form, clay, depth)
 
   // Scale just its width to make up for that, and round its wet mouth.
-  widest = to_microns(min(F64(2 * largest), F64(largest_mm * microns_per_mm) / curve.aspect()))
   width = first_where(1, widest, scale => holds(form, curve.profile(scale, height), wanted))
-    else fail Misfit.too_large
+    else fail misfit_of(form, curve.profile(widest, height))
 
   body = curve.profile(width, height)
   inside = body.hollow(form.wall(), form.floor()) else panic("a body that holds something is open")
@@ -103,6 +108,18 @@ fn Draft.leaned(self, form: Form, clay: Clay, at_base: Microns) -> Pot {
 fn holds(form: Form, body: Profile, wanted: Int) -> Bool {
   inside = body.hollow(form.wall(), form.floor()) else return false
   glazed_capacity(inside, form.glaze(), form.headroom()) >= wanted
+}
+
+// Says why the largest body that's allowed doesn't hold enough.
+fn misfit_of(form: Form, body: Profile) -> Misfit {
+  is_above_floor = body.height() > form.floor() + form.glaze()
+  glazed = body.hollow(form.wall(), form.floor())?.hollow(form.glaze(), form.glaze())
+  if is_above_floor and glazed is none { :closed } else { :too_large }
+}
+
+// Returns how high the fired body is, above its foot, when its wet inside is this deep.
+fn body_height(form: Form, clay: Clay, depth: Microns) -> Microns {
+  form.floor() + clay.upward().resize(depth, :wet, :fired)
 }
 
 // A gauge can't be set to less than a millimeter.

@@ -30,12 +30,18 @@ test "a pot that can't be made is refused" {
   // The wall closes this neck until the bottle holds far more than is wanted.
   bottle = form_of([(0, 100), (100, 100), (120, 8), (140, 8)])
   expect size(bottle, plain_clay, 50, 200) fails :out_of_tolerance(_)
+
+  // This neck only just opens, and closes again when its mouth is rounded to the gauge.
+  pinched = Form { ..form_of([(0, 100), (100, 100), (120, 8)]), wall_mm: 3, glaze_mm: 0.8 }
+  expect size(pinched, plain_clay, 100, 200) fails :closed
 }
 
 test "making up for a rounded depth doesn't widen a pot beyond the limit" {
-  // This tray's wet depth is rounded down to 7 mm, at which 15.5 liters would be 2,082 mm wide.
+  // This tray's nearest wet depth is 7 mm, at which 15.5 liters would be 2,082 mm wide.
   tray = form_of([(0, 200), (1, 200)])
-  expect size(tray, plain_clay, 15_500, 200) fails :too_large
+  deeper = size(tray, plain_clay, 15_500, 200)
+  expect deeper.rib.height() == 8000 and deeper.outside(:fired).widest_radius() <= 1_000_000
+  expect size(tray, plain_clay, 15_700, 200) fails :too_large
   expect nearest_mm(2 * size(tray, plain_clay, 14_000, 200).outside(:fired).rim_radius()) == 1978
 }
 
