@@ -81,21 +81,21 @@ pub spec fn Lid.stays_on(self, jar: Pot, form: Form) -> Bool {
   not admits(mouth, level, @flange.narrowest(shrinkage) + overlap)
 }
 
+// The lid is of its jar's clay, and its trimming template has the flange and the cover that are on
+// its card.
+pub spec fn Lid.is_drawn_for(self, jar: Pot, form: Form) -> Bool {
+  depth = jar.clay.upward().resize(form.lid_style().flange_mm.units, :fired, :trimming)
+  @pot.clay == jar.clay and is_drawn_with(@pot.trimmed, @flange.trimming, @cover.trimming, depth)
+}
+
 pub fn fit(form: Form, jar: Pot) -> Lid {
   claim if succeeds { result.goes_into(jar, form) }
   claim if succeeds { result.covers(jar, form) }
   claim if succeeds { result.stays_on(jar, form) }
+  claim if succeeds { result.is_drawn_for(jar, form) }
 
   // Even when it's fired, the flange's bore is wide enough for a gauge.
   claim if succeeds { 2 * result.pot.inside(:fired).rim_radius() >= 1000 }
-
-  // The lid is of its jar's clay, and its trimming template has the flange and the cover that are
-  // on its card.
-  claim if succeeds {
-    depth = jar.clay.upward().resize(form.lid_style().flange_mm.units, :fired, :trimming)
-    result.pot.clay == jar.clay
-      and is_drawn_with(result.pot.trimmed, result.flange.trimming, result.cover.trimming, depth)
-  }
 
   inside = jar.inside(:fired)
   margin = 2 * form.glaze() + form.lid_style().play_mm.units

@@ -141,7 +141,7 @@ pub type Verdict =
   | perched(inner: Size)
 
 // When each bowl stands in the one before it, every bowl clears every larger one.
-pub spec fn all_clear(bowls: [Bowl], gap: Int) -> Bool {
+spec fn all_clear(bowls: [Bowl], gap: Int) -> Bool {
   at = levels(bowls)
   at.size == bowls.size and every inner in 0..bowls.size {
     every outer in 0..inner {
@@ -150,25 +150,29 @@ pub spec fn all_clear(bowls: [Bowl], gap: Int) -> Bool {
   }
 }
 
+// In a nesting set, every bowl clears every larger one, and is down inside its neighbor. A set is
+// only turned down for a fault that it has.
+pub spec fn Verdict.is_true_of(self, bowls: [Bowl], gap: Int) -> Bool {
+  at = levels(bowls)
+  at.size == bowls.size and match self {
+    :nests(_) => {
+      all_clear(bowls, gap)
+        and every i in 1..bowls.size { not is_perched(bowls[i], bowls[i - 1], at[i] - at[i - 1]) }
+    }
+    :too_close(inner, outer, _) => {
+      outer < inner < bowls.size
+        and not clears(bowls[inner], bowls[outer], at[inner] - at[outer], gap)
+    }
+    :perched(inner) => {
+      0 < inner < bowls.size
+        and is_perched(bowls[inner], bowls[inner - 1], at[inner] - at[inner - 1])
+    }
+  }
+}
+
 // The bowls go from the largest to the smallest.
 pub fn judge(bowls: [Bowl], gap: Microns) -> Verdict {
-  spec at = levels(bowls)
-
-  // In a nesting set, every bowl clears every larger one, and is down inside its neighbor.
-  claim if result is :nests(_) { all_clear(bowls, gap) }
-  claim if result is :nests(_) {
-    every i in 1..bowls.size { not is_perched(bowls[i], bowls[i - 1], at[i] - at[i - 1]) }
-  }
-
-  // A set is only turned down for a fault that it has.
-  claim if result is :too_close(inner, outer, _) {
-    outer < inner < bowls.size
-      and not clears(bowls[inner], bowls[outer], at[inner] - at[outer], gap)
-  }
-
-  claim if result is :perched(inner) {
-    0 < inner < bowls.size and is_perched(bowls[inner], bowls[inner - 1], at[inner] - at[inner - 1])
-  }
+  claim result.is_true_of(bowls, gap)
 
   stack = levels(bowls)
   var top = 0

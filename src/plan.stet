@@ -18,24 +18,26 @@ pub data PotSet { form: Form, clay: Clay, pieces: List<Piece>, verdict: Verdict?
 spec fn is_right_lid(lid: Lid?, form: Form, pot: Pot) -> Bool {
   own = lid else return form.kind is not :jar
   form.kind is :jar
-    and own.pot.clay == pot.clay
+    and own.is_drawn_for(pot, form)
     and own.goes_into(pot, form)
     and own.covers(pot, form)
     and own.stays_on(pot, form)
 }
 
-// The piece is in the set's clay and holds its own capacity, within the studio's tolerance.
+// The piece is in the set's clay, is drawn to whole gauges, and holds its own capacity within the
+// studio's tolerance.
 spec fn is_right_piece(piece: Piece, studio: Studio, form: Form, clay: Clay) -> Bool {
   piece.pot.clay == clay
     and sizing.is_to_capacity(piece.pot, form, piece.wanted, studio.tolerance_percent.units)
+    and sizing.is_to_gauge(piece.pot.rib)
     and is_right_lid(piece.lid, form, piece.pot)
 }
 
-// Every set of several bowls is judged, and it only nests if these very pots keep the studio's gap.
+// Every set of several bowls is judged, as these very pots and by the studio's gap.
 spec fn is_right_verdict(verdict: Verdict?, studio: Studio, form: Form, pieces: [Piece]) -> Bool {
   (verdict is not none) == (form.kind is :bowl and pieces.size >= 2)
-    and if verdict is some(:nests(_)) {
-      nesting.all_clear(bowls_of(form, pieces), studio.nesting_gap_mm.units)
+    and if verdict is some(given) {
+      given.is_true_of(bowls_of(form, pieces), studio.nesting_gap_mm.units)
     } else {
       true
     }
@@ -144,6 +146,7 @@ fn sized(studio: Studio, form: Form, clay: Clay, wanted: Capacity) -> Pot {
   claim if succeeds {
     result.clay == clay
       and sizing.is_to_capacity(result, form, wanted, studio.tolerance_percent.units)
+      and sizing.is_to_gauge(result.rib)
   }
 
   sizing.size(form, clay, wanted, studio.tolerance_percent.units) catch misfit {

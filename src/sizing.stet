@@ -25,7 +25,7 @@ pub spec fn is_to_capacity(pot: Pot, form: Form, wanted: Capacity, tolerance: In
   (held - wanted.units).abs() * 10_000 <= wanted.units * tolerance
 }
 
-spec fn is_to_gauge(rib: Profile) -> Bool {
+pub spec fn is_to_gauge(rib: Profile) -> Bool {
   rib.height() % 1000 == 0 and 2 * rib.rim_radius() % 1000 == 0
 }
 
