@@ -2,6 +2,23 @@
 
 ## Open questions
 SPEC.md is a brief, so each of these was decided without the master.
+- **Does the glaze on top of the rim raise the brim?** It's taken not to, so capacity is measured to
+  the height of the bare rim. Nesting does count that glaze. If it's as thick there as elsewhere, a
+  shallow pot holds more than the tolerance allows: about 2.6% more in the example's 250 ml bowl.
+- **Should a flared lip keep the wall's thickness?** The rim is cut level at the outline's top mark,
+  so a flared wall tapers to an edge there. On a plate whose flat lip is 30 mm wide and rises 2 mm,
+  the lip is 2 mm thick at most, though the card says that the wall is 4. The alternative is to
+  build the lip up above the outline.
+- **Should a pointed base or a stem be left solid?** The floor is always as thick as the file says,
+  so such a form is refused until `floor_mm` reaches a height at which there's room inside. The
+  alternative is to thicken each piece's floor as far as it needs.
+- **How loose may a lid be?** One that can't slide off is accepted. In a sharply flared mouth it
+  may still shift by several millimeters, and its card doesn't say so.
+- **May a flat dish's width give way to a whole-millimeter depth?** It does. A plate of 100 to 400 ml
+  can be 4 to 9% too wide or narrow for its height, so a set may not quite match. The alternative is
+  to round the depth and let the capacity use up its tolerance.
+- **Is the nesting gap measured sideways?** Yes. So flat dishes come much closer than that: where
+  the wall rises at 10°, a gap of 1 mm leaves 0.17 mm between the glazes.
 - **Is the profile the outside or the inside?** It's taken as the outside of the fired clay, under
   the glaze and above the foot. The inside follows from the wall thickness.
 - **What is the tolerance?** It's 2% of the capacity, unless the studio's file gives another.

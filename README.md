@@ -51,9 +51,9 @@ Start from [examples/studio.json](examples/studio.json). A field with no default
 | `outline` | | The outside, as a `height` and a `diameter` at two or more rising marks, from the top of the foot to the rim. Only its proportions count |
 | `lines` | `smooth` | How the marks are joined: `smooth` or `straight` |
 | `wall_mm`, `glaze_mm` | | Fired thicknesses, which stay the same throughout a set |
-| `floor_mm` | `wall_mm` | The floor's fired thickness |
+| `floor_mm` | `wall_mm` | The floor's fired thickness. A pointed base or a stem needs a thicker one, or the wall closes it |
 | `foot_mm` | 0 | The height of a foot that's as wide as the outline's lowest mark |
-| `headroom_mm` | 0 | How far below the rim the capacity is measured |
+| `headroom_mm` | 0 | How far below the bare rim the capacity is measured |
 | `lid` | | Optional, for a jar: `play_mm` on each side of the flange (0.5), the flange's depth `flange_mm` (6), `overhang_mm` past the rim (2), and the dome's `rise_mm` (8) |
 
 ## What's proved, checked and tested
@@ -81,11 +81,14 @@ Start from [examples/studio.json](examples/studio.json). A field with no default
   tolerance, or the run is refused. It's proved that no piece misses this check. The volume that the
   check works out is only tested: to 0.1% on usual pots, and to 0.01% on some sharply angled ones.
 - Each lid still covers its jar's mouth when it's pushed sideways as far as it goes, or the run is
-  refused. It's proved that no lid misses this check.
+  refused. It's proved that no lid misses this check. Its bore has to be at least 1 mm wide, too.
 
 **Only tested**
-- Usual pots and lids aren't refused, lids are snug, and pots keep their proportions.
-- The two templates of a pot or a lid leave its wall between them, to a tenth of a millimeter.
+- Usual pots and lids aren't refused, and a pot that's refused is given a true reason.
+- Lids are snug in an upright neck. They're looser in a mouth that flares.
+- Pots keep their proportions, to a millimeter of depth. On a flat dish that's several percent.
+- The two templates of a pot or a lid leave its wall between them, to a tenth of a millimeter on
+  usual pots and a few tenths on very flat ones. A flared lip tapers to an edge at the rim.
 - Cards agree with their templates, in whole millimeters, and their weights are enough.
 - Templates are full size, and their parts have the whole shape.
 - test/measure_page.py measures the saved page with arithmetic of its own: every row of every card,
