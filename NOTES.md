@@ -14,9 +14,9 @@ SPEC.md is a brief, so each of these was decided without the master.
   alternative is to thicken each piece's floor as far as it needs.
 - **How loose may a lid be?** One that can't slide off is accepted. In a sharply flared mouth it
   may still shift by several millimeters, and its card doesn't say so.
-- **May a flat dish's width give way to a whole-millimeter depth?** It does. A plate of 100 to 400 ml
-  can be 4 to 9% too wide or narrow for its height, so a set may not quite match. The alternative is
-  to round the depth and let the capacity use up its tolerance.
+- **May a flat dish's width give way to a whole-millimeter depth?** It does. A plate of 100 to 400
+  ml can be 4 to 9% too wide or narrow for its height, so a set may not quite match. The alternative
+  is to round the depth and let the capacity use up its tolerance.
 - **Is the nesting gap measured sideways?** Yes. So flat dishes come much closer than that: where
   the wall rises at 10°, a gap of 1 mm leaves 0.17 mm between the glazes.
 - **Is the profile the outside or the inside?** It's taken as the outside of the fired clay, under
