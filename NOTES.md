@@ -1,36 +1,12 @@
 # Notes
 
 ## Open questions
-SPEC.md is a brief, so each of these was decided without the master.
-- **Does the glaze on top of the rim raise the brim?** It's taken not to, so capacity is measured to
-  the height of the bare rim. Nesting does count that glaze. If it's as thick there as elsewhere, a
-  shallow pot holds more than the tolerance allows: about 2.6% more in the example's 250 ml bowl.
 - **Should a flared lip keep the wall's thickness?** The rim is cut level at the outline's top mark,
   so a flared wall tapers to an edge there. On a plate whose flat lip is 30 mm wide and rises 2 mm,
   the lip is 2 mm thick at most, though the card says that the wall is 4. The alternative is to
   build the lip up above the outline.
-- **Should a pointed base or a stem be left solid?** The floor is always as thick as the file says,
-  so such a form is refused until `floor_mm` reaches a height at which there's room inside. The
-  alternative is to thicken each piece's floor as far as it needs.
 - **How loose may a lid be?** One that can't slide off is accepted. In a sharply flared mouth it
   may still shift by several millimeters, and its card doesn't say so.
-- **May a flat dish's width give way to a whole-millimeter depth?** It does. A plate of 100 to 400
-  ml can be 4 to 9% too wide or narrow for its height, so a set may not quite match. The alternative
-  is to round the depth and let the capacity use up its tolerance.
-- **Is the nesting gap measured sideways?** Yes. So flat dishes come much closer than that: where
-  the wall rises at 10°, a gap of 1 mm leaves 0.17 mm between the glazes.
-- **Is the profile the outside or the inside?** It's taken as the outside of the fired clay, under
-  the glaze and above the foot. The inside follows from the wall thickness.
-- **What is the tolerance?** It's 2% of the capacity, unless the studio's file gives another.
-- **Is capacity measured to the brim?** Yes, inside the glaze and with the lid off, unless a form
-  asks for headroom.
-- **Nested bowls have to touch somewhere. Where?** Each stands on its bare foot ring in the next
-  larger one. Everything above the foot has to clear.
-- **What if a bowl has no foot, or one that's lower than its glaze is thick?** Its glaze is taken to
-  be wiped level with its bare base. The base may touch the next bowl's floor, and all else has to
-  clear, so such a bowl doesn't nest if it would stand on the wall.
-- **What kind of lid?** A low dome with no knob, which rests on the rim and has a flange that drops
-  into the mouth. It's made of its jar's clay.
 
 ## Rules that must always hold
 1. A pot that's made to its template, shrunk by my figures and glazed holds what I asked for, within
@@ -43,19 +19,32 @@ SPEC.md is a brief, so each of these was decided without the master.
 6. The weight on a card is enough clay to make the piece.
 
 ## Other rules
+- An outline is the outside of the fired clay, under the glaze and above the foot. The inside follows
+  from the wall's thickness.
+- Capacity is measured inside the glaze and with the lid off, to the bare rim, since celadon draws
+  back from a rim. A form may ask for headroom below that. The tolerance is 2% of the capacity,
+  unless the studio's file gives another.
 - The wet gauge is rounded first. The pot's width, and a lean of up to 1 mm in its wall, make up for
   that, so the capacity is all but exact. The depth is rounded up if no width would make up for
-  rounding it down.
+  rounding it down. So a flat dish's width gives way to a whole-millimeter depth.
 - A pot is hollow from its floor to its rim. If the wall and glaze close a pointed base, a stem or a
-  neck at the size that's wanted, the pot is refused.
+  neck at the size that's wanted, the pot is refused. The floor is always as thick as the file says,
+  so a pointed base or a stem stays refused until the master thickens it.
 - Lengths on a card go to the nearest millimeter, each by itself, so they may not add up. A lid's
   flange is rounded down and its cover up, at each stage. Weights are rounded up to a gram.
 - A weight is for the trimmed shape at its wet size, with a solid foot, plus the waste.
 - A foot ring is as thick as the wall. A foot that's too narrow for that is left solid.
+- A nested bowl stands on its bare foot ring in the next larger one. Everything above the foot has
+  to clear by the nesting gap, which is measured sideways. The glaze on top of a rim counts here.
+- If a bowl has no foot, or one that's lower than its glaze is thick, its glaze is taken to be wiped
+  level with its bare base. The base may touch the next bowl's floor, and all else has to clear, so
+  such a bowl doesn't nest if it would stand on the wall.
 - Bowls don't nest if more than half of one's body stands above the rim of the next.
 - Nesting is worked out in slices of 0.02 mm, each at its worst radius, and with each bowl standing
   as low as it might. So a set that only just clears may be turned down. It's judged within one form
   and one clay, and only for two or more bowls. A set that doesn't nest still gets its templates.
+- A lid is a low dome with no knob, which rests on the rim and has a flange that drops into the
+  mouth. It's made of its jar's clay.
 - Every jar has a lid, as thick as its wall. Both the flange and the mouth count as glazed. A jar is
   refused if it's too shallow for the flange, or its mouth is too narrow for one with a 1 mm bore.
 - A flange is sized to the narrowest of the mouth, down to 1 mm, both glazes and the play below its

@@ -56,6 +56,19 @@ Start from [examples/studio.json](examples/studio.json). A field with no default
 | `headroom_mm` | 0 | How far below the bare rim the capacity is measured |
 | `lid` | | Optional, for a jar: `play_mm` on each side of the flange (0.5), the flange's depth `flange_mm` (6), `overhang_mm` past the rim (2), and the dome's `rise_mm` (8) |
 
+## Limits
+- **Capacity is measured to the bare rim,** since celadon draws back from a rim. A glaze that stays
+  on the rim raises the brim, and a shallow pot can then hold more than the tolerance allows: about
+  2.6% more in the example's 250 ml bowl. Nesting still counts glaze on the rim, so it asks for room
+  that a bare rim doesn't need.
+- **A pointed base or a stem is refused until you thicken its floor.** It isn't left solid for you.
+  Raise `floor_mm` to a height at which there's room inside the wall and glaze. Every piece of the
+  form then has that floor.
+- **A flat dish's width gives way to a whole-millimeter depth.** It holds its capacity, but a plate of
+  100 to 400 ml can be 4 to 9% too wide or narrow for its height, so a set may not quite match.
+- **The nesting gap is measured sideways,** so flat dishes come much closer than the figure. Where the
+  wall rises at 10°, a gap of 1 mm leaves 0.17 mm between the glazes. Raise `nesting_gap_mm` for them.
+
 ## What's proved, checked and tested
 **Proved**
 - A length that's worked back to its wet or trimming size shrinks to that length again.
