@@ -293,3 +293,89 @@ test "whatever fails, the page is the old one or the new one" with scenarios {
     check_all_or_nothing("studio.json --out page.html")
   })
 }
+
+// A studio with one clay, and these forms.
+fn gangjin_studio(forms: [Str]) -> Text {
+  clay = `{"name": "Gangjin", "shrinkage": {"trimming_percent": 5, "fired_percent": 14}}`
+  "\{\"clays\": [{clay}], \"forms\": [{forms.join(", ")}]}"
+}
+
+const flat_lipped_dish = `
+  {"name": "Dish", "kind": "bowl", "clays": ["Gangjin"], "capacities_ml": [120, 250],
+   "outline": [{"height": 0, "diameter": 70}, {"height": 10, "diameter": 110},
+               {"height": 28, "diameter": 140}, {"height": 30, "diameter": 200}],
+   "wall_mm": 4, "glaze_mm": 0.8, "foot_mm": 5, "lines": "straight"}
+  `
+
+const dish_cards = """
+  == Dish in Gangjin ==
+  A nesting set: the glazed bowls clear each other, and stack 40 mm high.
+
+  No. 1: Dish, 250 ml, in Gangjin
+    Weigh out 415 g of clay.
+    Fired and glazed, it holds 250 ml to the brim.
+    Thin lip: fired, its outer 30 mm is under half as thick as the wall.
+    Millimeters           Wet  Trimming  Fired
+    Gauge: mouth, inside  160       152    138
+    Gauge: depth, inside   31        29     27
+    Rim, outside          240       228    206
+    Whole height           41        39     36
+    Wall                    5         4      4
+    Floor                   5         4      4
+    Floor and foot         10        10      9
+    Foot, height            6         6      5
+    Foot, outside          83        79     71
+    Foot, inside           74        70     63
+
+  No. 2: Dish, 120 ml, in Gangjin
+    Weigh out 262 g of clay.
+    Fired and glazed, it holds 120 ml to the brim.
+    Thin lip: fired, its outer 25 mm is under half as thick as the wall.
+    Millimeters           Wet  Trimming  Fired
+    Gauge: mouth, inside  126       120    108
+    Gauge: depth, inside   24        23     21
+    Rim, outside          193       183    166
+    Whole height           34        33     30
+    Wall                    5         4      4
+    Floor                   5         4      4
+    Floor and foot         10        10      9
+    Foot, height            6         6      5
+    Foot, outside          68        65     58
+    Foot, inside           59        56     50
+
+  """
+
+test "a card warns of a thin lip, in the terminal and on the page" with scenarios {
+  with_studio(gangjin_studio([flat_lipped_dish]), () => {
+    expect run_command("studio.json --out page.html") == CommandResult { stdout: dish_cards }
+    for width in [30, 25] {
+      warning = "Thin lip: fired, its outer {width} mm is under half as thick as the wall."
+      expect is_on_page("to the brim.</p><p>{warning}</p><table>")
+    }
+  })
+}
+
+test "an upright edge cures a thin lip" with scenarios {
+  edged = flat_lipped_dish.replace("200}", `200}, {"height": 34, "diameter": 200}`)
+  with_studio(gangjin_studio([edged.replace("120, 250", "250")]), () => {
+    expect printed_with("Rim") == ["Rim, outside 223 212 192"]
+    expect printed_with("Thin lip").is_empty() and not is_on_page("Thin lip")
+  })
+}
+
+const flat_plate = `
+  {"name": "Flat plate", "kind": "bowl", "clays": ["Gangjin"], "capacities_ml": [200],
+   "outline": [{"height": 0, "diameter": 100}, {"height": 14, "diameter": 220}],
+   "wall_mm": 4, "glaze_mm": 0.8, "foot_mm": 5, "lines": "straight"}
+  `
+
+test "a plate's edge is a thin lip only if the plate is flat enough" with scenarios {
+  deep_plate = flat_plate.replace("Flat", "Deep").replace(`"height": 14`, `"height": 16`)
+  with_studio(gangjin_studio([flat_plate, deep_plate]), () => {
+    expect printed_with(": ").filter(line => not line.starts_with("Gauge")) == [
+      "No. 1: Flat plate, 200 ml, in Gangjin",
+      "Thin lip: fired, its outer 9 mm is under half as thick as the wall.",
+      "No. 2: Deep plate, 200 ml, in Gangjin",
+    ]
+  })
+}
