@@ -3,6 +3,7 @@ import unicode
 import ./clay { Clay, Stage }
 import ./form { Form }
 import ./lid { Calipers, Lid }
+import ./lip
 import ./plan { Piece, piece_name }
 import ./pot { Pot }
 import ./units { Microns, WholeMm, milliliters, nearest_mm }
@@ -15,8 +16,16 @@ pub const headings: List<Text> = ["Millimeters", "Wet", "Trimming", "Fired"]
 
 pub fn Row.cells(self) -> List<Text> { [@label, "{@wet}", "{@trimming}", "{@fired}"] }
 
+spec fn Card.says(self, words: Str) -> Bool {
+  any note in @notes { note.starts_with(words) }
+}
+
 // `waste` is in hundredths of a percent.
 pub fn for_piece(form: Form, piece: Piece, waste: Int) -> Card {
+  // The card warns of a thin lip exactly when the piece's own trimming template has one.
+  claim result.says("Thin lip")
+    == lip.is_set_in(piece.pot.outside(:fired), form.wall_mm.units, 2 * form.wall_mm.units)
+
   pot = piece.pot
   holds = milliliters(pot.capacity(form.glaze(), form.headroom()))
   level: Text = if form.headroom() == 0 { "to the brim" } else { "with its headroom" }
@@ -40,6 +49,8 @@ pub fn for_lid(form: Form, jar: Piece, lid: Lid, waste: Int) -> Card {
   claim result.rows.size >= 2
     and shows(result.rows[0], "Flange, at most", lid.flange)
     and shows(result.rows[1], "Cover, at least", lid.cover)
+
+  claim not result.says("Thin lip")
 
   pot = lid.pot
   Card {

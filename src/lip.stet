@@ -1,0 +1,19 @@
+// A rim is cut level, so a flared wall tapers to an edge there. This tells when that edge is thin.
+import ./profile { Point, Profile }
+import ./units { Microns }
+
+// A straight wall rises to half of `twice_level`, and has less than this radius there.
+spec fn passes_within(low: Point, high: Point, twice_level: Int, radius: Int) -> Bool {
+  (below, above) = (twice_level - 2 * low.height, 2 * high.height - twice_level)
+  below > 0 and above >= 0 and low.radius * above + high.radius * below < radius * (below + above)
+}
+
+// Half a wall below the rim, the outside lies more than this far in from the rim's edge. A foot is
+// upright, so it stands in for the outline's lowest mark if the body isn't that deep.
+pub spec fn is_set_in(outside: Profile, wall: Microns, distance: Int) -> Bool {
+  (twice_level, radius) = (2 * outside.height() - wall, outside.rim_radius() - distance)
+  if twice_level <= 0 { return outside.base_radius() < radius }
+  any i in 1..outside.points.size {
+    passes_within(outside.points[i - 1], outside.points[i], twice_level, radius)
+  }
+}
