@@ -1,10 +1,6 @@
 # Notes
 
 ## Open questions
-- **Should a flared lip keep the wall's thickness?** The rim is cut level at the outline's top mark,
-  so a flared wall tapers to an edge there. On a plate whose flat lip is 30 mm wide and rises 2 mm,
-  the lip is 2 mm thick at most, though the card says that the wall is 4. The alternative is to
-  build the lip up above the outline.
 - **How loose may a lid be?** One that can't slide off is accepted. In a sharply flared mouth it
   may still shift by several millimeters, and its card doesn't say so.
 
@@ -17,6 +13,8 @@
 4. Every length on a card is a whole number of millimeters, and agrees with the template.
 5. Templates print at full size, however large the pot is.
 6. The weight on a card is enough clay to make the piece.
+7. A piece's card warns of a thin lip exactly when its own trimming template has one, by the rule in
+   README.md.
 
 ## Other rules
 - An outline is the outside of the fired clay, under the glaze and above the foot. The inside follows
@@ -30,6 +28,8 @@
 - A pot is hollow from its floor to its rim. If the wall and glaze close a pointed base, a stem or a
   neck at the size that's wanted, the pot is refused. The floor is always as thick as the file says,
   so a pointed base or a stem stays refused until the master thickens it.
+- A rim is cut level at the outline's top mark, so a flared wall tapers to an edge there. It isn't
+  built up, since a feather edge is sometimes wanted.
 - Lengths on a card go to the nearest millimeter, each by itself, so they may not add up. A lid's
   flange is rounded down and its cover up, at each stage. Weights are rounded up to a gram.
 - A weight is for the trimmed shape at its wet size, with a solid foot, plus the waste.

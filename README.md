@@ -56,6 +56,19 @@ Start from [examples/studio.json](examples/studio.json). A field with no default
 | `headroom_mm` | 0 | How far below the bare rim the capacity is measured |
 | `lid` | | Optional, for a jar: `play_mm` on each side of the flange (0.5), the flange's depth `flange_mm` (6), `overhang_mm` past the rim (2), and the dome's `rise_mm` (8) |
 
+## Warnings on a card
+A piece with a warning is still made, and the exit code is still 0. Lengths are compared before
+they're rounded, and printed to the nearest millimeter.
+
+    Thin lip: fired, its outer 30 mm is under half as thick as the wall.
+
+A flared wall tapers to an edge at the rim. The figure is how far in from that edge the fired, bare
+outside lies, measured level on one side, at half the wall's thickness below the rim (or at the
+outline's lowest mark, if the body isn't that deep). A cup, bowl or jar is warned if that's more than
+twice the wall's thickness. **To cure it, end the outline with an upright edge:** after a last mark of
+`{"height": 30, "diameter": 200}`, add `{"height": 34, "diameter": 200}`. The edge is scaled with the
+outline, so make it tall enough to be half a wall high on the smallest piece.
+
 ## Limits
 - **Capacity is measured to the bare rim,** since celadon draws back from a rim. A glaze that stays
   on the rim raises the brim, and a shallow pot can then hold more than the tolerance allows: about
@@ -86,6 +99,8 @@ Start from [examples/studio.json](examples/studio.json). A field with no default
   in. Sliced bowls are only turned down for a fault that they have. The slices leave out no height,
   and only the bare foot is let off. Each slice's radius, and the floor's height and the foot's width
   that decide where a bowl stands, are only tested.
+- A piece's card warns of a thin lip exactly when its own trimming template, shrunk to the micron,
+  has one. A lid's card never does. The warning's figure is only tested.
 - A large template is divided into parts that overlap and leave nothing out. Drawing is only tested.
 - A weight is rounded up, by less than a gram. The volume of clay behind it is only tested.
 
@@ -107,5 +122,6 @@ Start from [examples/studio.json](examples/studio.json). A field with no default
 - test/measure_page.py measures the saved page with arithmetic of its own: every row of every card,
   every template, and the capacities, weights and lids. test/measure_nesting.py measures pairs of
   bowls there, on either side of where they start to nest, for seven outlines, with and without feet.
+  test/measure_warnings.py measures drawn rims there, and checks each card's warning and its figure.
 
 The page's layout hasn't been tried in a browser or on a printer, so measure the grid before you cut.

@@ -29,12 +29,18 @@ pub fn for_piece(form: Form, piece: Piece, waste: Int) -> Card {
   pot = piece.pot
   holds = milliliters(pot.capacity(form.glaze(), form.headroom()))
   level: Text = if form.headroom() == 0 { "to the brim" } else { "with its headroom" }
+  var notes: List<Text> = [
+    "Weigh out {pot.grams(waste)} g of clay.",
+    "Fired and glazed, it holds {holds} ml {level}.",
+  ]
+
+  if lip.thin_width(pot.outside(:fired), form.wall()) is some(width) {
+    notes.push("Thin lip: fired, its outer {width} mm is under half as thick as the wall.")
+  }
+
   Card {
     title: "No. {piece.number}: {piece_name(form, pot.clay, piece.wanted)}",
-    notes: [
-      "Weigh out {pot.grams(waste)} g of clay.",
-      "Fired and glazed, it holds {holds} ml {level}.",
-    ],
+    notes,
     rows: gauge_rows(pot) + belly_rows(pot) + body_rows(form, pot) + foot_rows(form, pot),
   }
 }
