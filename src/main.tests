@@ -379,3 +379,107 @@ test "a plate's edge is a thin lip only if the plate is flat enough" with scenar
     ]
   })
 }
+
+const flared_jar = `
+  {"name": "Jar", "kind": "jar", "clays": ["Gangjin"], "capacities_ml": [1500, 4000],
+   "outline": [{"height": 0, "diameter": 80}, {"height": 45, "diameter": 132},
+               {"height": 95, "diameter": 160}, {"height": 126, "diameter": 128},
+               {"height": 138, "diameter": 84}, {"height": 144, "diameter": 84},
+               {"height": 154, "diameter": 110}],
+   "wall_mm": 5, "glaze_mm": 0.8, "foot_mm": 5}
+  `
+
+const flared_jar_cards = """
+  == Jar in Gangjin ==
+
+  No. 1: Jar, 4000 ml, in Gangjin
+    Weigh out 2520 g of clay.
+    Fired and glazed, it holds 4000 ml to the brim.
+    Millimeters           Wet  Trimming  Fired
+    Gauge: mouth, inside  141       134    121
+    Gauge: depth, inside  232       220    200
+    Belly, inside         235       223    202
+    Belly, outside        247       234    212
+    Rim, outside          170       161    146
+    Whole height          244       231    210
+    Wall                    6         6      5
+    Floor                   6         6      5
+    Floor and foot         12        11     10
+    Foot, height            6         6      5
+    Foot, outside         123       117    106
+    Foot, inside          111       106     96
+
+  Lid for No. 1: Jar, 4000 ml, in Gangjin
+    Weigh out 487 g of clay.
+    Throw it upside down, and dry it with its jar.
+    Loose lid: fired, it can shift 5 mm from side to side.
+    Millimeters           Wet  Trimming  Fired
+    Flange, at most       114       109     98
+    Cover, at least       175       166    150
+    Flange, depth           7         7      6
+    Whole height           22        21     19
+    Wall                    6         6      5
+    Gauge: mouth, inside  103        98     89
+    Gauge: depth, inside   16        15     14
+
+  No. 2: Jar, 1500 ml, in Gangjin
+    Weigh out 1345 g of clay.
+    Fired and glazed, it holds 1500 ml to the brim.
+    Millimeters           Wet  Trimming  Fired
+    Gauge: mouth, inside   98        93     84
+    Gauge: depth, inside  169       161    145
+    Belly, inside         170       162    146
+    Belly, outside        182       173    156
+    Rim, outside          125       119    108
+    Whole height          181       172    155
+    Wall                    6         6      5
+    Floor                   6         6      5
+    Floor and foot         12        11     10
+    Foot, height            6         6      5
+    Foot, outside          91        86     78
+    Foot, inside           79        75     68
+
+  Lid for No. 2: Jar, 1500 ml, in Gangjin
+    Weigh out 295 g of clay.
+    Throw it upside down, and dry it with its jar.
+    Millimeters           Wet  Trimming  Fired
+    Flange, at most        79        75     68
+    Cover, at least       130       124    112
+    Flange, depth           7         7      6
+    Whole height           22        21     19
+    Wall                    6         6      5
+    Gauge: mouth, inside   67        64     58
+    Gauge: depth, inside   16        15     14
+
+  """
+
+test "a lid's card warns that it's loose, in the terminal and on the page" with scenarios {
+  with_studio(gangjin_studio([flared_jar]), () => {
+    expect run_command("studio.json --out page.html") == CommandResult { stdout: flared_jar_cards }
+    warning = "Loose lid: fired, it can shift 5 mm from side to side."
+    expect is_on_page("with its jar.</p><p>{warning}</p><table>")
+  })
+}
+
+test "a flange that reaches the neck cures a loose lid" with scenarios {
+  longer = flared_jar.replace(`"wall_mm"`, `"lid": {"flange_mm": 10}, "wall_mm"`)
+  with_studio(gangjin_studio([longer.replace("1500, 4000", "4000")]), () => {
+    expect printed_with("Flange") == ["Flange, at most 113 107 97", "Flange, depth 12 11 10"]
+    expect printed_with("Loose lid").is_empty() and not is_on_page("Loose lid")
+  })
+}
+
+const honey_jar = `
+  {"name": "Honey jar", "kind": "jar", "clays": ["Gangjin"], "capacities_ml": [4000],
+   "outline": [{"height": 0, "diameter": 80}, {"height": 45, "diameter": 132},
+               {"height": 95, "diameter": 160}, {"height": 128, "diameter": 128},
+               {"height": 138, "diameter": 90}, {"height": 152, "diameter": 88}],
+   "wall_mm": 5, "glaze_mm": 0.8, "foot_mm": 5, "lid": {"play_mm": 2}}
+  `
+
+test "a lid isn't called loose for the play that was asked for" with scenarios {
+  with_studio(gangjin_studio([honey_jar]), () => {
+    expect printed_with("at most") == ["Flange, at most 114 108 98"]
+    expect printed_with("Loose lid").is_empty()
+  })
+}
