@@ -58,6 +58,10 @@ pub fn for_lid(form: Form, jar: Piece, lid: Lid, waste: Int) -> Card {
 
   claim not result.says("Thin lip")
 
+  // The card warns of a lid that shifts by more than twice its play plus 2 mm, and of no other.
+  claim result.says("Loose lid")
+    == lid.shifts_over(jar.pot, form, 2 * form.lid_style().play_mm.units + 2000)
+
   pot = lid.pot
   Card {
     title: "Lid for No. {jar.number}: {piece_name(form, pot.clay, jar.wanted)}",

@@ -46,6 +46,22 @@ spec fn admits(inside: Profile, level: Int, diameter: Int) -> Bool {
   }
 }
 
+// From a level up to its top, a straight wall is everywhere wider than this diameter.
+spec fn line_exceeds(low: Point, high: Point, level: Int, diameter: Int) -> Bool {
+  (low.height < level or diameter < 2 * low.radius)
+    and (high.height < level or diameter < 2 * high.radius)
+    and every height in max(level, low.height)..high.height {
+      diameter * (high.height - low.height)
+        < 2 * (low.radius * (high.height - height) + high.radius * (height - low.height))
+    }
+}
+
+spec fn exceeds(inside: Profile, level: Int, diameter: Int) -> Bool {
+  every i in 1..inside.points.size {
+    line_exceeds(inside.points[i - 1], inside.points[i], level, diameter)
+  }
+}
+
 // An upside-down lid ends with a level ledge as wide as the cover, and then an upright flange.
 spec fn is_drawn_with(outline: Profile, flange_mm: Int, cover_mm: Int, depth: Int) -> Bool {
   [.., edge, root, end] = outline.points else return false
@@ -79,6 +95,13 @@ pub spec fn Lid.stays_on(self, jar: Pot, form: Form) -> Bool {
   level = mouth.height() - form.lid_style().flange_mm.units + 500
   overlap = @cover.narrowest(shrinkage) + 4 * form.glaze_mm.units - 2 * mouth.rim_radius()
   not admits(mouth, level, @flange.narrowest(shrinkage) + overlap)
+}
+
+// At every height that the flange reaches, the glazed lid has room to shift by more than this.
+pub spec fn Lid.shifts_over(self, jar: Pot, form: Form, distance: Int) -> Bool {
+  mouth = jar.inside(:fired)
+  level = mouth.height() - form.lid_style().flange_mm.units
+  exceeds(mouth, level, @flange.fired * 1000 + 4 * form.glaze_mm.units + distance)
 }
 
 // The lid is of its jar's clay, and its trimming template has the flange and the cover that are on

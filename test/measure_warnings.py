@@ -1,5 +1,5 @@
 #!/usr/bin/env python3
-"""Measures rims on the printed page, and checks that each card has just the warnings that it needs.
+"""Measures rims and lids on the printed page, and checks that each card has just the warnings that it needs.
 
 The pieces are drawn from a fixed seed, in every kind, with rims that turn in, stand up or lie flat.
 """
@@ -8,9 +8,10 @@ import random
 import re
 import subprocess
 
-from measure_page import Glazed, print_page, read_templates, resized
+from measure_page import Glazed, print_page, read_cards, read_templates, resized
 
 THIN_LIP = r"Thin lip: fired, its outer (\d+) mm is under half as thick as the wall\."
+LOOSE_LID = r"Loose lid: fired, it can shift (\d+) mm from side to side\."
 KINDS = ["cup", "bowl", "jar"]
 
 # The program shrinks a template to whole microns, which counts for more across a flat lip.
@@ -46,6 +47,14 @@ def check_lip(form, warnings, outside):
     checked["thin, and shallower than half its wall"] += bool(warnings) and level <= lowest_mark
 
 
+def check_lid(form, warnings, card, inside):
+    level = inside[-1][1] - form["lid"]["flange_mm"]
+    radii = [Glazed(inside, 0, -1).bare_radius(level), *(radius for radius, height in inside if height >= level)]
+    shift = 2 * min(radii) - card.rows["Flange, at most"][2] - 4 * form["glaze_mm"]
+    check_warning(warnings, LOOSE_LID, shift, 2 * form["lid"]["play_mm"] + 2)
+    checked["loose" if warnings else "snug"] += 1
+
+
 def check_form(form, clay):
     try:
         page, printed = print_page({"clays": [clay], "forms": [form]})
@@ -57,7 +66,8 @@ def check_form(form, clay):
     templates, warnings = read_templates(page), read_warnings(page, printed)
     check_lip(form, warnings["No. 1"], resized(templates["No. 1, trimming"], clay, "trimming", "fired"))
     if form["kind"] == "jar":
-        assert warnings["Lid for No. 1"] == []
+        inside = resized(templates["No. 1, wet inside"], clay, "wet", "fired")
+        check_lid(form, warnings["Lid for No. 1"], read_cards(page, printed)["Lid for No. 1"], inside)
 
 
 def drawn_clay(draw):
@@ -68,6 +78,9 @@ def drawn_clay(draw):
 def form_of(draw, kind, marks, **fields):
     outline = [{"height": height, "diameter": diameter} for height, diameter in marks]
     form = {"name": "Drawn", "kind": kind, "clays": ["Clay"], "outline": outline, "glaze_mm": draw.randint(0, 15) / 10}
+    if kind == "jar":
+        ranges = {"play_mm": (1, 20), "flange_mm": (10, 120), "overhang_mm": (0, 80)}
+        form["lid"] = {name: draw.randint(*tenths) / 10 for name, tenths in ranges.items()}
     return form | {"lines": draw.choice(["smooth", "straight"]), "foot_mm": draw.choice([0, 0.4, 5])} | fields
 
 
@@ -96,6 +109,6 @@ for drawn_form in [lipped_form] * 400 + [slab_form] * 40:
         raise AssertionError(f"{form} in {clay}") from failure
 
 cases = [(kind, lip) for kind in KINDS for lip in ("thin", "sound")]
-cases += ["thin, and shallower than half its wall"]
+cases += ["thin, and shallower than half its wall", "loose", "snug"]
 assert all(checked[case] >= 5 for case in cases), checked
 print(dict(checked))
