@@ -1,8 +1,7 @@
 # Notes
 
 ## Open questions
-- **How loose may a lid be?** One that can't slide off is accepted. In a sharply flared mouth it
-  may still shift by several millimeters, and its card doesn't say so.
+None.
 
 ## Rules that must always hold
 1. A pot that's made to its template, shrunk by my figures and glazed holds what I asked for, within
@@ -15,6 +14,8 @@
 6. The weight on a card is enough clay to make the piece.
 7. A piece's card warns of a thin lip exactly when its own trimming template has one, by the rule in
    README.md.
+8. A lid whose card has no warning shifts, by the rule in README.md, no more than twice its play plus
+   2 mm.
 
 ## Other rules
 - An outline is the outside of the fired clay, under the glaze and above the foot. The inside follows
@@ -50,6 +51,7 @@
 - A flange is sized to the narrowest of the mouth, down to 1 mm, both glazes and the play below its
   end. So it has more than its play in a mouth that flares. A jar is refused if its lid could slide
   far enough to uncover the mouth, and may be if the lid would only just stay on.
+- A lid's shift is measured down to `flange_mm` itself, and not to the card's rounded depth.
 - Pieces are numbered in the file's order of forms and clays, and from the largest in each set.
 - Names are compared without regard to case. A repeated name or capacity is refused, and so is a
   field that the program doesn't know.

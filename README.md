@@ -69,6 +69,14 @@ twice the wall's thickness. **To cure it, end the outline with an upright edge:*
 `{"height": 30, "diameter": 200}`, add `{"height": 34, "diameter": 200}`. The edge is scaled with the
 outline, so make it tall enough to be half a wall high on the smallest piece.
 
+    Loose lid: fired, it can shift 5 mm from side to side.
+
+A flange is kept clear of the wall just below its end, so it has more than its play in a mouth that
+flares. The figure is the jar's narrowest fired, bare inside diameter from its rim down to the
+flange's depth, less the card's fired "Flange, at most" and four thicknesses of glaze. A lid is warned
+if that's more than twice the play, plus 2 mm. **The usual cure is a flange that's long enough to reach
+the neck,** as with `"lid": {"flange_mm": 10}`. The neck is lowest in the largest jar of a set.
+
 ## Limits
 - **Capacity is measured to the bare rim,** since celadon draws back from a rim. A glaze that stays
   on the rim raises the brim, and a shallow pot can then hold more than the tolerance allows: about
@@ -94,6 +102,8 @@ outline, so make it tall enough to be half a wall high on the smallest piece.
   that jar, and the cover overhangs the rim and can't fall through the mouth. The lid's trimming
   template has that flange and that cover. Shrinking the jar's templates to its fired profile, and
   hollowing the lid, are only tested.
+- A lid's card warns that it's loose exactly when, by the rule above, it shifts more than twice its
+  play plus 2 mm in its own jar. The warning's figure is only tested.
 - A set is called "A nesting set" only if its own bowls, cut into thin slices, keep the studio's
   gap: above its foot, every slice of each clears every larger bowl, where it stands and on its way
   in. Sliced bowls are only turned down for a fault that they have. The slices leave out no height,
@@ -122,6 +132,6 @@ outline, so make it tall enough to be half a wall high on the smallest piece.
 - test/measure_page.py measures the saved page with arithmetic of its own: every row of every card,
   every template, and the capacities, weights and lids. test/measure_nesting.py measures pairs of
   bowls there, on either side of where they start to nest, for seven outlines, with and without feet.
-  test/measure_warnings.py measures drawn rims there, and checks each card's warning and its figure.
+  test/measure_warnings.py measures drawn rims and lids there, and checks each warning and its figure.
 
 The page's layout hasn't been tried in a browser or on a printer, so measure the grid before you cut.

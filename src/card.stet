@@ -63,12 +63,18 @@ pub fn for_lid(form: Form, jar: Piece, lid: Lid, waste: Int) -> Card {
     == lid.shifts_over(jar.pot, form, 2 * form.lid_style().play_mm.units + 2000)
 
   pot = lid.pot
+  var notes: List<Text> = [
+    "Weigh out {pot.grams(waste)} g of clay.",
+    "Throw it upside down, and dry it with its jar.",
+  ]
+
+  if lid.loose_shift(jar.pot, form) is some(shift) {
+    notes.push("Loose lid: fired, it can shift {shift} mm from side to side.")
+  }
+
   Card {
     title: "Lid for No. {jar.number}: {piece_name(form, pot.clay, jar.wanted)}",
-    notes: [
-      "Weigh out {pot.grams(waste)} g of clay.",
-      "Throw it upside down, and dry it with its jar.",
-    ],
+    notes,
     rows: [
       calipers_row("Flange, at most", lid.flange),
       calipers_row("Cover, at least", lid.cover),

@@ -4,7 +4,7 @@ import ./clay { Clay, Shrinkage, Stage }
 import ./form { Form }
 import ./pot { Pot }
 import ./profile { Point, Profile }
-import ./units { Microns, WholeMm, microns_per_mm }
+import ./units { Microns, WholeMm, microns_per_mm, nearest_mm }
 
 // A diameter for calipers. Each figure is safe by itself, whichever the potter works to.
 pub data Calipers { wet: WholeMm, trimming: WholeMm, fired: WholeMm }
@@ -14,6 +14,9 @@ pub data Lid { pot: Pot, flange: Calipers, cover: Calipers }
 pub type LidMisfit = jar_too_shallow | mouth_too_narrow | too_loose
 
 const dome_steps = 24
+
+// A lid is loose if it shifts by more than this, on top of its play on both sides.
+const most_extra_shift: Microns = 2000
 
 // The widest and the narrowest that a diameter fires to, whichever figure it's made to.
 spec fn Calipers.widest(self, shrinkage: Shrinkage) -> Int {
@@ -99,6 +102,8 @@ pub spec fn Lid.stays_on(self, jar: Pot, form: Form) -> Bool {
 
 // At every height that the flange reaches, the glazed lid has room to shift by more than this.
 pub spec fn Lid.shifts_over(self, jar: Pot, form: Form, distance: Int) -> Bool {
+  opaque
+
   mouth = jar.inside(:fired)
   level = mouth.height() - form.lid_style().flange_mm.units
   exceeds(mouth, level, @flange.fired * 1000 + 4 * form.glaze_mm.units + distance)
@@ -128,7 +133,7 @@ pub fn fit(form: Form, jar: Pot) -> Lid {
   if reach >= inside.height() { fail LidMisfit.jar_too_shallow }
 
   across = jar.clay.across()
-  room = 2 * (narrowest_above(inside, inside.height() - reach) - margin)
+  room = 2 * (narrowest_above(inside, inside.height() - reach).down - margin)
   flange = Calipers.within(room, across)
   prove admits(inside, inside.height() - reach, flange.widest(across) + 2 * margin)
 
@@ -143,7 +148,7 @@ pub fn fit(form: Form, jar: Pot) -> Lid {
   // The flange is sized to a little more of the mouth than it reaches, so it's loose if the mouth
   // narrows there. Rounding can take a millimeter off its width, and half of one off its depth.
   level = inside.height() - form.lid_style().flange_mm.units + microns_per_mm / 2
-  looseness = 2 * (narrowest_above(inside, level) + 1) - (room - microns_per_mm)
+  looseness = 2 * (narrowest_above(inside, level).down + 1) - (room - microns_per_mm)
   if looseness > span + 4 * form.glaze() - 2 * inside.rim_radius() { fail LidMisfit.too_loose }
 
   rib = without_undercut(hollow).resized(jar.clay, :fired, :wet)
@@ -159,41 +164,71 @@ fn without_undercut(hollow: Profile) -> Profile {
   Profile { points: hollow.points.map(point => Point { ..point, radius: min(point.radius, bore) }) }
 }
 
-fn narrowest_above(inside: Profile, level: Microns) -> Microns {
+// Returns how far the fired lid shifts from side to side, if that's too much more than its play.
+pub fn Lid.loose_shift(self, jar: Pot, form: Form) -> WholeMm? {
+  claim (result is not none)
+    == @shifts_over(jar, form, 2 * form.lid_style().play_mm.units + most_extra_shift)
+
+  (inside, style) = (jar.inside(:fired), form.lid_style())
+  radius = narrowest_above(inside, inside.height() - style.flange_mm.units)
+  filled = @flange.fired * microns_per_mm + 4 * form.glaze()
+  if 2 * radius.up - filled <= 2 * style.play_mm.units + most_extra_shift { return none }
+  nearest_mm(2 * radius.down - filled)
+}
+
+// On a slope, a radius can fall between two microns. It's over a limit just when `up` is, and
+// reaches one just when `down` does.
+data Radius { down: Microns, up: Microns }
+
+fn Radius.exactly(radius: Microns) -> Radius { Radius { down: radius, up: radius } }
+
+fn Radius.lesser(self, other: Radius) -> Radius {
+  Radius { down: min(@down, other.down), up: min(@up, other.up) }
+}
+
+fn narrowest_above(inside: Profile, level: Microns) -> Radius {
   require level <= inside.height()
 
   claim every diameter: Int {
-    if diameter <= 2 * result { admits(inside, level, diameter) }
+    if diameter <= 2 * result.down { admits(inside, level, diameter) }
   }
 
   claim every diameter: Int {
-    if diameter >= 2 * (result + 1) { not admits(inside, level, diameter) }
+    if diameter >= 2 * (result.down + 1) { not admits(inside, level, diameter) }
   }
 
-  var narrowest = inside.rim_radius()
+  claim every radius: Int { (radius < result.up) == exceeds(inside, level, 2 * radius) }
+
+  var narrowest = Radius.exactly(inside.rim_radius())
   for i in 1..inside.points.size {
     (low, high) = (inside.points[i - 1], inside.points[i])
-    if high.height >= level { narrowest = min(narrowest, narrowest_on(low, high, level)) }
+    if high.height >= level { narrowest = narrowest.lesser(narrowest_on(low, high, level)) }
   }
 
   narrowest
 }
 
 // Returns the least radius on the part of a straight wall that's at or above a level.
-fn narrowest_on(low: Point, high: Point, level: Microns) -> Microns {
+fn narrowest_on(low: Point, high: Point, level: Microns) -> Radius {
   require level <= high.height
 
   claim every diameter: Int {
-    if diameter <= 2 * result { line_admits(low, high, level, diameter) }
+    if diameter <= 2 * result.down { line_admits(low, high, level, diameter) }
   }
 
   claim every diameter: Int {
-    if diameter >= 2 * (result + 1) { not line_admits(low, high, level, diameter) }
+    if diameter >= 2 * (result.down + 1) { not line_admits(low, high, level, diameter) }
   }
 
-  if low.height >= level { return min(low.radius, high.radius) }
+  claim every radius: Int {
+    (radius < result.up) == line_exceeds(low, high, level, 2 * radius)
+  }
+
+  if low.height >= level { return Radius.exactly(min(low.radius, high.radius)) }
   weighted = low.radius * (high.height - level) + high.radius * (level - low.height)
-  min(weighted.floor_div(high.height - low.height), high.radius)
+  rise = high.height - low.height
+  at_level = Radius { down: weighted.floor_div(rise), up: weighted.ceil_div(rise) }
+  at_level.lesser(Radius.exactly(high.radius))
 }
 
 fn Calipers.within(room: Microns, shrinkage: Shrinkage) -> Calipers {

@@ -50,6 +50,7 @@ test "any usual jar gets a lid that's snug" (step: u8, width_loss: u8, height_lo
   clay = clay_losing(width_loss, height_loss)
   jar = sizing.size(form, clay, Capacity.units(200_000 + Int(step) * 30_000), 200)
   lid = fit(form, jar)
+  expect lid.loose_shift(jar, form) is none
 
   // This jar is narrowest at its mouth. Both glazes and the play take 5 mm of that.
   spare = 2 * jar.inside(:fired).rim_radius() - 5000 - 2 * lid.pot.outside(:fired).rim_radius()
@@ -110,12 +111,31 @@ test "the wall counts where the flange ends between two points" {
     points: [Point { radius: 20_000, height: 0 }, Point { radius: 40_000, height: 40_000 }],
   }
 
-  expect narrowest_above(cone, 30_001) == 35_000
+  expect narrowest_above(cone, 30_001) == Radius { down: 35_000, up: 35_001 }
 
   // The flange and its margins reach 9.5 mm down, where the mouth is 70.5 mm.
   jar = Pot { clay: clay_losing(0, 0), rib: cone, trimmed: cone.leaned(5000, 5000) }
   expect fit(jar_form([(0, 50), (40, 90)]), jar).flange
     == Calipers { wet: 65, trimming: 65, fired: 65 }
+}
+
+// Measures a 65 mm flange in a mouth that flares from a radius of 20 mm to this one, over 24 mm.
+// The flange is 6 mm deep, the glazes take 4 mm, and the lid may shift 3.
+fn shift_in_flare(rim_radius: Microns) -> WholeMm? {
+  rib = Profile {
+    points: [Point { radius: 20_000, height: 0 }, Point { radius: rim_radius, height: 24_000 }],
+  }
+
+  jar = Pot { clay: clay_losing(0, 0), rib, trimmed: rib.leaned(5000, 5000) }
+  flange = Calipers { wet: 1, trimming: 1, fired: 65 }
+  Lid { pot: jar, flange, cover: flange }.loose_shift(jar, jar_form([(0, 50), (40, 90)]))
+}
+
+test shift_in_flare {
+  41_333 => none  // It shifts 2.9995 mm, and then 3.001.
+  41_334 => 3
+  41_666 => 3  // It shifts 3.499 mm, and then 3.5005.
+  41_667 => 4
 }
 
 test "a lid's two templates leave its wall between them, in any style" (
