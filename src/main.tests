@@ -483,3 +483,60 @@ test "a lid isn't called loose for the play that was asked for" with scenarios {
     expect printed_with("Loose lid").is_empty()
   })
 }
+
+const cylinder = `
+  {"name": "Cylinder", "kind": "cup", "clays": ["Gangjin"], "capacities_ml": [200],
+   "outline": [{"height": 0, "diameter": 70}, {"height": 80, "diameter": 70}],
+   "wall_mm": 4, "glaze_mm": 0.8, "foot_mm": 5}
+  `
+
+const cylinder_cards = """
+  == Cylinder in Gangjin ==
+
+  No. 1: Cylinder, 200 ml, in Gangjin
+    Weigh out 337 g of clay.
+    Fired and glazed, it holds 200 ml to the brim.
+    Millimeters           Wet  Trimming  Fired
+    Gauge: mouth, inside   70        67     60
+    Gauge: depth, inside   86        82     74
+    Rim, outside           79        75     68
+    Whole height           96        92     83
+    Wall                    5         4      4
+    Floor                   5         4      4
+    Floor and foot         10        10      9
+    Foot, height            6         6      5
+    Foot, outside          80        76     69
+    Foot, inside           71        67     61
+
+  == Tapered cup in Gangjin ==
+
+  No. 2: Tapered cup, 200 ml, in Gangjin
+    Weigh out 340 g of clay.
+    Fired and glazed, it holds 200 ml to the brim.
+    Millimeters           Wet  Trimming  Fired
+    Gauge: mouth, inside   69        66     59
+    Gauge: depth, inside   86        82     74
+    Belly, inside          72        68     62
+    Belly, outside         81        77     70
+    Rim, outside           78        74     67
+    Whole height           96        92     83
+    Wall                    5         4      4
+    Floor                   5         4      4
+    Floor and foot         10        10      9
+    Foot, height            6         6      5
+    Foot, outside          81        77     70
+    Foot, inside           72        69     62
+
+  """
+
+test "a cylinder has no belly, but a cup that tapers to its rim has" with scenarios {
+  tapered = cylinder
+    .replace("Cylinder", "Tapered cup")
+    .replace(`"height": 0, "diameter": 70`, `"height": 0, "diameter": 72`)
+
+  with_studio(gangjin_studio([cylinder, tapered]), () => {
+    expect run_command("studio.json -o page.html") == CommandResult { stdout: cylinder_cards }
+    expect is_on_page("<td>74</td></tr>\n<tr><td>Rim, outside</td><td>79</td>")
+    expect is_on_page("<td>74</td></tr>\n<tr><td>Belly, inside</td><td>72</td>")
+  })
+}
