@@ -26,6 +26,11 @@ pub fn for_piece(form: Form, piece: Piece, waste: Int) -> Card {
   claim result.says("Thin lip")
     == lip.is_set_in(piece.pot.outside(:fired), form.wall_mm.units, 2 * form.wall_mm.units)
 
+  // Only a form that narrows somewhere on its way up has a belly to measure.
+  claim if any row in result.rows { row.label.starts_with("Belly") } {
+    any i in 1..form.outline.size { form.outline[i].diameter < form.outline[i - 1].diameter }
+  }
+
   pot = piece.pot
   holds = milliliters(pot.capacity(form.glaze(), form.headroom()))
   level: Text = if form.headroom() == 0 { "to the brim" } else { "with its headroom" }

@@ -1,4 +1,4 @@
-import ./form { LidStyle }
+import ./form { Capacity, LidStyle }
 import ./lid
 import ./samples { Shape, plain_clay }
 import ./sizing
@@ -12,6 +12,24 @@ fn has_row(form: Form, label: Str) -> Bool { card_of(form).rows.any(row => row.l
 test "only a pot that swells has a belly" {
   expect has_row(Shape.moon_jar.form(), "Belly, inside")
   expect not has_row(Shape.cone.form(), "Belly, inside")
+}
+
+test "an upright wall has no belly at any size, however its rib leans" (
+  size: u8,
+  base: u8,
+  is_smooth: Bool,
+) {
+  // The wall rises from a base that's as wide as it is, or narrower.
+  marks = [(0, 70 - Int(base) % 4 * 10), (10, 70), (80, 70)]
+  form = Form { ..samples.form_of(marks), lines: if is_smooth { :smooth } else { :straight } }
+  wanted = Capacity.units(50_000 + Int(size) * 3000)
+  piece = Piece { number: 1, wanted, pot: sizing.size(form, plain_clay, wanted, 200) }
+  expect not for_piece(form, piece, 0).rows.any(row => row.label.starts_with("Belly"))
+}
+
+test "a form that narrows has a belly only if it's wider somewhere than at its mouth" {
+  expect has_row(samples.form_of([(0, 50), (40, 90), (60, 70), (80, 80)]), "Belly, outside")
+  expect not has_row(samples.form_of([(0, 70), (40, 60), (80, 90)]), "Belly, outside")
 }
 
 test "a pot with no foot has a base, and a narrow foot is left solid" {

@@ -201,7 +201,8 @@ def check_piece(studio, form, clay, wanted, card, rib, trimmed):
 
     assert abs(card.rows["Gauge: mouth, inside"][0] - 2 * rib[-1][0]) < 1e-6
     assert abs(card.rows["Gauge: depth, inside"][0] - rib[-1][1]) < 1e-6
-    has_belly = widest(rib) - 2 * rib[-1][0] > 0.499
+    diameters = [mark["diameter"] for mark in form["outline"]]
+    has_belly = diameters != sorted(diameters) and widest(rib) - 2 * rib[-1][0] > 0.499
     has_foot_ring = fired_outside[0][0] - form["wall_mm"] >= 0.25
     check_rows(card.rows, [piece_lengths(form, has_belly, has_foot_ring, *stage) for stage in stages])
     check_wall(form, fired_inside, fired_outside)
@@ -351,8 +352,20 @@ def angular_studio():
     return json.loads(EXAMPLE.read_text(encoding="utf-8")) | {"tolerance_percent": 0.01, "forms": forms}
 
 
+def upright_studio():
+    """Has cylinders in enough sizes that some of their ribs lean in."""
+    outline = [{"height": 0, "diameter": 70}, {"height": 80, "diameter": 70}]
+    common = {"clays": ["Icheon"], "outline": outline, "wall_mm": 4, "glaze_mm": 0.8, "foot_mm": 5}
+    forms = [
+        {"name": kind, "kind": kind, "capacities_ml": [*range(150, 400, 10)], **common}
+        for kind in ["cup", "jar"]
+    ]
+    return json.loads(EXAMPLE.read_text(encoding="utf-8")) | {"forms": forms}
+
+
 if __name__ == "__main__":
     check_studio(angular_studio())
+    check_studio(upright_studio())
     check_studio(json.loads(EXAMPLE.read_text(encoding="utf-8")))
     draw = random.Random(1)
     for _ in range(20):
