@@ -31,6 +31,9 @@ None.
   so a pointed base or a stem stays refused until the master thickens it.
 - A rim is cut level at the outline's top mark, so a flared wall tapers to an edge there. It isn't
   built up, since a feather edge is sometimes wanted.
+- If no mark of an outline is narrower than the one before it, its pieces' cards have no belly rows.
+  Any other piece has both if, to the nearest millimeter, its wet inside is wider somewhere than its
+  mouth.
 - Lengths on a card go to the nearest millimeter, each by itself, so they may not add up. A lid's
   flange is rounded down and its cover up, at each stage. Weights are rounded up to a gram.
 - A weight is for the trimmed shape at its wet size, with a solid foot, plus the waste.

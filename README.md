@@ -111,6 +111,8 @@ the neck,** as with `"lid": {"flange_mm": 10}`. The neck is lowest in the larges
   that decide where a bowl stands, are only tested.
 - A piece's card warns of a thin lip exactly when its own trimming template, shrunk to the micron,
   has one. A lid's card never does. The warning's figure is only tested.
+- A card has no rows for a belly unless its outline narrows somewhere. That a pot with a belly gets
+  them is only tested.
 - A large template is divided into parts that overlap and leave nothing out. Drawing is only tested.
 - A weight is rounded up, by less than a gram. The volume of clay behind it is only tested.
 

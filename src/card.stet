@@ -4,6 +4,7 @@ import ./clay { Clay, Stage }
 import ./form { Form }
 import ./lid { Calipers, Lid }
 import ./lip
+import ./outline
 import ./plan { Piece, piece_name }
 import ./pot { Pot }
 import ./units { Microns, WholeMm, milliliters, nearest_mm }
@@ -20,6 +21,10 @@ spec fn Card.says(self, words: Str) -> Bool {
   any note in @notes { note.starts_with(words) }
 }
 
+spec fn has_belly(rows: [Row]) -> Bool {
+  any row in rows { row.label.starts_with("Belly") }
+}
+
 // `waste` is in hundredths of a percent.
 pub fn for_piece(form: Form, piece: Piece, waste: Int) -> Card {
   // The card warns of a thin lip exactly when the piece's own trimming template has one.
@@ -27,7 +32,7 @@ pub fn for_piece(form: Form, piece: Piece, waste: Int) -> Card {
     == lip.is_set_in(piece.pot.outside(:fired), form.wall_mm.units, 2 * form.wall_mm.units)
 
   // Only a form that narrows somewhere on its way up has a belly to measure.
-  claim if any row in result.rows { row.label.starts_with("Belly") } {
+  claim if has_belly(result.rows) {
     any i in 1..form.outline.size { form.outline[i].diameter < form.outline[i - 1].diameter }
   }
 
@@ -46,7 +51,7 @@ pub fn for_piece(form: Form, piece: Piece, waste: Int) -> Card {
   Card {
     title: "No. {piece.number}: {piece_name(form, pot.clay, piece.wanted)}",
     notes,
-    rows: gauge_rows(pot) + belly_rows(pot) + body_rows(form, pot) + foot_rows(form, pot),
+    rows: gauge_rows(pot) + belly_rows(form, pot) + body_rows(form, pot) + foot_rows(form, pot),
   }
 }
 
@@ -113,14 +118,20 @@ fn upward_row(label: Str, clay: Clay, fired: Microns) -> Row {
 }
 
 fn gauge_rows(pot: Pot) -> List<Row> {
+  claim not has_belly(result)
+
   [
     row("Gauge: mouth, inside", stage => 2 * pot.inside(stage).rim_radius()),
     row("Gauge: depth, inside", stage => pot.inside(stage).height()),
   ]
 }
 
-// A pot has a belly if it's measurably wider somewhere than at its mouth.
-fn belly_rows(pot: Pot) -> List<Row> {
+// A pot has a belly if its form narrows, and it's measurably wider somewhere than at its mouth. The
+// rib alone can't tell, since an upright wall may lean in to meet the gauge.
+fn belly_rows(form: Form, pot: Pot) -> List<Row> {
+  claim result.is_empty() or outline.narrows(form.outline)
+
+  if not outline.narrows(form.outline) { return [] }
   if nearest_mm(2 * pot.rib.widest_radius()) == nearest_mm(2 * pot.rib.rim_radius()) { return [] }
   [
     row("Belly, inside", stage => 2 * pot.inside(stage).widest_radius()),
@@ -129,6 +140,8 @@ fn belly_rows(pot: Pot) -> List<Row> {
 }
 
 fn body_rows(form: Form, pot: Pot) -> List<Row> {
+  claim not has_belly(result)
+
   [
     row("Rim, outside", stage => 2 * pot.outside(stage).rim_radius()),
     row("Whole height", stage => pot.outside(stage).height()),
@@ -138,6 +151,8 @@ fn body_rows(form: Form, pot: Pot) -> List<Row> {
 }
 
 fn foot_rows(form: Form, pot: Pot) -> List<Row> {
+  claim not has_belly(result)
+
   if form.foot() == 0 {
     return [row("Base, outside", stage => 2 * pot.outside(stage).base_radius())]
   }

@@ -18,6 +18,11 @@ fn is_rising(marks: [Mark]) -> Bool {
   marks.size >= 2 and every i in 1..marks.size { marks[i - 1].height < marks[i].height }
 }
 
+// Returns true if some mark is narrower than the one before it.
+pub fn narrows(marks: [Mark]) -> Bool {
+  any i in 1..marks.size { marks[i].diameter < marks[i - 1].diameter }
+}
+
 // How the marks are joined.
 pub type Lines = smooth | straight
 
