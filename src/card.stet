@@ -78,6 +78,8 @@ pub fn for_lid(form: Form, jar: Piece, lid: Lid, waste: Int) -> Card {
     "Throw it upside down, and dry it with its jar.",
   ]
 
+  // Without this step, the proof takes a long search.
+  prove not notes[0].starts_with("Loose lid") and not notes[1].starts_with("Loose lid")
   if lid.loose_shift(jar.pot, form) is some(shift) {
     notes.push("Loose lid: fired, it can shift {shift} mm from side to side.")
   }
