@@ -75,7 +75,7 @@ A flange is kept clear of the wall just below its end, so it has more than its p
 flares. The figure is the jar's narrowest fired, bare inside diameter from its rim down to the
 flange's depth, less the card's fired "Flange, at most" and four thicknesses of glaze. A lid is warned
 if that's more than twice the play, plus 2 mm. **The usual cure is a flange that's long enough to reach
-the neck,** as with `"lid": {"flange_mm": 10}`. The neck is lowest in the largest jar of a set.
+the neck,** as with `"lid": {"flange_mm": 10}`. A set's largest jar needs the longest one.
 
 ## Limits
 - **Capacity is measured to the bare rim,** since celadon draws back from a rim. A glaze that stays
@@ -110,7 +110,8 @@ the neck,** as with `"lid": {"flange_mm": 10}`. The neck is lowest in the larges
   and only the bare foot is let off. Each slice's radius, and the floor's height and the foot's width
   that decide where a bowl stands, are only tested.
 - A piece's card warns of a thin lip exactly when its own trimming template, shrunk to the micron,
-  has one. A lid's card never does. The warning's figure is only tested.
+  has one. A lid's card never does. The warning's figure is only tested, and so is the upright foot
+  that stands in for the lowest mark of a very shallow body.
 - A card has no rows for a belly unless its outline narrows somewhere. That a pot with a belly gets
   them is only tested.
 - A large template is divided into parts that overlap and leave nothing out. Drawing is only tested.
