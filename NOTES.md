@@ -16,6 +16,9 @@ None.
    README.md.
 8. A lid whose card has no warning shifts, by the rule in README.md, no more than twice its play plus
    2 mm.
+9. A form with `nest` gives only nesting sets, with no rim higher than I allowed.
+10. Each found bowl is the closest that fits: no capacity that was passed over would have.
+11. Every card and template is just as if I had listed the found capacities myself.
 
 ## Other rules
 - An outline is the outside of the fired clay, under the glaze and above the foot. The inside follows
@@ -46,7 +49,16 @@ None.
 - Bowls don't nest if more than half of one's body stands above the rim of the next.
 - Nesting is worked out in slices of 0.02 mm, each at its worst radius, and with each bowl standing
   as low as it might. So a set that only just clears may be turned down. It's judged within one form
-  and one clay, and only for two or more bowls. A set that doesn't nest still gets its templates.
+  and one clay, and only for two or more bowls. A set that doesn't nest still gets its templates,
+  unless its form has `nest`.
+- `above_rim_mm` is measured from each bowl to the next larger one alone, so a set's rises add up. A
+  rim that's exactly at the limit is allowed.
+- A form with `nest` is refused for the first of these that applies: `nest` itself is wrong, a listed
+  capacity is over 1,000 steps, a listed bowl can't be made in one of the clays, the listed bowls
+  don't fit together, too few are found inside, or too few outside. The first two are mistakes in
+  the file, so they're looked for in every form before any form is sized.
+- When the listed bowls don't fit together, they're named by capacity, since they have no numbers. If
+  in one clay they neither nest nor keep the limit on rims, the reason that's given is the nesting.
 - A lid is a low dome with no knob, which rests on the rim and has a flange that drops into the
   mouth. It's made of its jar's clay.
 - Every jar has a lid, as thick as its wall. Both the flange and the mouth count as glazed. A jar is
