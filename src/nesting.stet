@@ -15,6 +15,7 @@ pub data Bowl {
   foot_radius: Microns,    // A little less than the real one.
   foot_slices: Size,       // How many slices have nothing but the bare foot ring.
   floor_slices: Size,      // How many slices are wholly in the floor and its glaze.
+  rim_height: Microns,     // From the table to the bare rim.
 }
 
 pub fn Bowl.of(form: Form, pot: Pot) -> Bowl {
@@ -46,6 +47,7 @@ pub fn Bowl.of(form: Form, pot: Pot) -> Bowl {
     // The glaze under the body hangs down beside the top of the foot.
     foot_slices: max(form.foot() - form.glaze(), 0) / slice_height,
     floor_slices,
+    rim_height: outside.height(),
   }
 }
 
@@ -192,4 +194,19 @@ pub fn judge(bowls: [Bowl], gap: Microns) -> Verdict {
   }
 
   :nests(top * slice_height)
+}
+
+// A bowl's position in the list, and how far its bare rim stands above that of the one before it.
+pub data HighRim { inner: Size, rise: Microns }
+
+// Returns the first bowl whose rim rises by more than the limit. They go from the largest down.
+pub fn high_rim(bowls: [Bowl], limit: Microns) -> HighRim? {
+  stack = levels(bowls)
+  for inner in 1..bowls.size {
+    lift = (stack[inner] - stack[inner - 1]) * slice_height
+    rise = lift + bowls[inner].rim_height - bowls[inner - 1].rim_height
+    if rise > limit { return HighRim { inner, rise } }
+  }
+
+  none
 }

@@ -43,9 +43,18 @@ test "a bowl that would fit inside has to pass the mouth too" {
     foot_radius: 9,
     foot_slices: 0,
     floor_slices: 1,
+    rim_height: 80,
   }
 
-  small = Bowl { outside: [2, 6], inside: [0, 4], foot_radius: 2, foot_slices: 1, floor_slices: 1 }
+  small = Bowl {
+    outside: [2, 6],
+    inside: [0, 4],
+    foot_radius: 2,
+    foot_slices: 1,
+    floor_slices: 1,
+    rim_height: 40,
+  }
+
   expect judge([closed, small], 1) == :too_close(1, 0, Pinch { slice: 1, gap: -1 })
   expect judge([Bowl { ..closed, inside: [0, 10, 10, 7] }, small], 1) is :nests(_)
 }
@@ -57,18 +66,49 @@ test "a rim that stands above its neighbor has to clear the next bowl out" {
     foot_radius: 9,
     foot_slices: 0,
     floor_slices: 1,
+    rim_height: 120,
   }
 
-  low = Bowl { outside: [8; 3], inside: [0, 6, 6], foot_radius: 8, foot_slices: 0, floor_slices: 1 }
+  low = Bowl {
+    outside: [8; 3],
+    inside: [0, 6, 6],
+    foot_radius: 8,
+    foot_slices: 0,
+    floor_slices: 1,
+    rim_height: 60,
+  }
+
   flared = Bowl {
     outside: [4, 4, 11],
     inside: [0, 2, 9],
     foot_radius: 4,
     foot_slices: 0,
     floor_slices: 1,
+    rim_height: 60,
   }
 
   expect judge([large, low, flared], 1) == :too_close(2, 0, Pinch { slice: 2, gap: -1 })
+}
+
+test "a rim's rise is measured from the bare rim of the bowl that it sits in" {
+  // Each stands on 8 mm of foot and floor and 1 mm of glaze, so the rims are at 50, 52 and 55 mm.
+  bowls = [upright(50, 50, 1), upright(42, 43, 1), upright(34, 37, 1)]
+  expect high_rim(bowls, 3000) is none
+  expect high_rim(bowls, 2999) == HighRim { inner: 2, rise: 3000 }
+  expect high_rim(bowls, 1999) == HighRim { inner: 1, rise: 2000 }
+  expect high_rim([upright(50, 50, 1), upright(42, 41, 1)], 0) is none
+  expect high_rim(bowls[..1], 0) is none
+}
+
+test "a bowl that stands on the wall has its rim that much higher" {
+  // This cone's inside is as wide as the small foot at 20 mm above its floor.
+  rib = Profile {
+    points: [Point { radius: 20_000, height: 0 }, Point { radius: 60_000, height: 40_000 }],
+  }
+
+  pot = Pot { clay: clay_losing(0, 0), rib, trimmed: cylinder(66_000, 48_000) }
+  cone = Bowl.of(Form { ..Shape.beaker.form(), glaze_mm: 0 }, pot)
+  expect high_rim([cone, upright(40, 30, 0)], 0) is some(HighRim { rise: 9960..=10_000, .. })
 }
 
 test "well spaced bowls nest, and closed or nearly equal ones don't" {
