@@ -4,8 +4,9 @@ import ./clay { Clay, Stage }
 import ./form { Form }
 import ./lid { Calipers, Lid }
 import ./lip
+import ./making { piece_name }
 import ./outline
-import ./plan { Piece, piece_name }
+import ./plan { Piece }
 import ./pot { Pot }
 import ./units { Microns, WholeMm, milliliters, nearest_mm }
 
