@@ -23,6 +23,23 @@ pub data LidStyle {
   rise_mm: Length = 8,       // How high the dome is.
 }
 
+pub type BowlCount = Int where 0 <= it <= 12
+pub type Step = Int where 1 <= it <= 1000
+
+// In a form with `nest`, no capacity is more than this many steps.
+pub const most_steps = 1000
+
+// Asks for bowls that nest with the listed ones.
+pub data Nest {
+  inside: BowlCount = 0,         // How many to add inside the smallest.
+  outside: BowlCount = 0,        // How many to add around the largest.
+  step_ml: Step = 10,            // A found capacity is a whole number of these.
+  above_rim_mm: Length? = none,  // How far a rim may stand above that of the bowl that it sits in.
+} where inside + outside > 0, "inside and outside can't both be 0"
+
+// Returns a step's microliters.
+pub fn Nest.step(self) -> Int { @step_ml * 1000 }
+
 // The outline is scaled to each capacity. The lengths stay the same throughout a set.
 pub data Form {
   name: Name,
@@ -37,7 +54,10 @@ pub data Form {
   foot_mm: Length = 0,
   headroom_mm: Length = 0,
   lid: LidStyle? = none,
-} where kind is :jar or lid is none, "only a jar has a lid"
+  nest: Nest? = none,
+}
+  where kind is :jar or lid is none, "only a jar has a lid",
+    kind is :bowl or nest is none, "only a bowl can have nest"
 
 pub Form is Json
 

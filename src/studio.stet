@@ -3,7 +3,7 @@ import json { Json }
 import scan
 import unicode
 import ./clay { Clay }
-import ./form { Form }
+import ./form { Form, most_steps }
 import ./units { Percent }
 
 pub type Tolerance = Percent where 0.01 <= it <= 50
@@ -28,7 +28,11 @@ pub fn read(text: Str) -> Studio {
   studio = json.decode_strict<Studio>(text) catch e { fail Mistake { message: describe(e, text) } }
   refuse_repeats("clay", studio.clays.map(clay => clay.name))
   refuse_repeats("form", studio.forms.map(form => form.name))
-  for form in studio.forms { refuse_repeats_in(form) }
+  for form in studio.forms {
+    refuse_repeats_in(form)
+    refuse_small_step(form)
+  }
+
   studio
 }
 
@@ -70,5 +74,14 @@ fn refuse_repeats_in(form: Form) {
 
   if Set.of(form.capacities_ml.map(capacity => capacity.units)).size < form.capacities_ml.size {
     fail Mistake { message: "{form.name}: a capacity is listed twice" }
+  }
+}
+
+fn refuse_small_step(form: Form) {
+  nest = form.nest else return
+  listed = form.capacities_ml.first_where(each => each.units > most_steps * nest.step()) else return
+  size = listed.text().without_trailing_zeros()
+  fail Mistake {
+    message: "{form.name}: {size} ml is more than {most_steps.with_commas()} steps of {nest.step_ml} ml: raise step_ml",
   }
 }

@@ -37,3 +37,37 @@ test mistake_with {
   `"fired_percent": 12`, `"fired_percent": 4` => `line 10: "clays[1].shrinkage": fired_percent is the whole loss from wet, so it can't be less than trimming_percent`
   `"kind": "cup",`, `"kind": "cup"`           => `must be JSON, but has a syntax error at line 18, column 7`
 }
+
+// Returns what's said about the example once its bowls have these capacities and this `nest`.
+fn mistake_in_nest(capacities: Str, nest: Str) -> Text {
+  mistake_with("[250, 500, 900]", "[{capacities}], \"nest\": {nest}")
+}
+
+test mistake_in_nest {
+  "900", `{"inside": 12, "outside": 12, "step_ml": 1000, "above_rim_mm": 500}` => "no mistake"
+  "900", `{"outside": 1, "step_ml": 1, "above_rim_mm": 0}` => "no mistake"
+  "900", `{}`                                     => `line 37: "forms[1].nest": inside and outside can't both be 0`
+  "900", `{"inside": 0, "outside": 0}`            => `line 37: "forms[1].nest": inside and outside can't both be 0`
+  "900", `{"inside": 13}`                         => `line 37: "forms[1].nest.inside": must be 0 to 12`
+  "900", `{"inside": 2, "outside": -1}`           => `line 37: "forms[1].nest.outside": must be 0 to 12`
+  "900", `{"inside": 1.5}`                        => `line 37: "forms[1].nest.inside": must be a whole number`
+  "900", `{"inside": 1.0}`                        => `line 37: "forms[1].nest.inside": must be a whole number, without a point`
+  "900", `{"inside": 1, "step_ml": 0}`            => `line 37: "forms[1].nest.step_ml": must be 1 to 1000`
+  "900", `{"inside": 1, "step_ml": 1001}`         => `line 37: "forms[1].nest.step_ml": must be 1 to 1000`
+  "900", `{"inside": 1, "step_ml": 2.5}`          => `line 37: "forms[1].nest.step_ml": must be a whole number`
+  "900", `{"inside": 1, "above_rim_mm": -0.001}`  => `line 37: "forms[1].nest.above_rim_mm": must be 0 to 500`
+  "900", `{"inside": 1, "above_rim_mm": 500.001}` => `line 37: "forms[1].nest.above_rim_mm": must be 0 to 500`
+  "900", `{"inside": 1, "step": 5}`               => `"forms[1].nest": line 37: the name at column 53 isn't allowed here. Did you mean step_ml?`
+  "10000", `{"inside": 1}`                        => "no mistake"
+  "900, 10000.001", `{"inside": 1}`               => "Temple bowl (발우): 10000.001 ml is more than 1,000 steps of 10 ml: raise step_ml"
+  "12000", `{"inside": 2, "step_ml": 12}`         => "no mistake"
+  "12000", `{"inside": 13}`                       => `line 37: "forms[1].nest.inside": must be 0 to 12`
+}
+
+test "only a bowl can have nest" {
+  nest = `"nest": {"inside": 1}`
+  expect mistake_with(`"cup"`, "\"cup\", {nest}")
+    == `line 15: "forms[0]": only a bowl can have nest`
+  expect mistake_with(`"jar"`, "\"jar\", {nest}")
+    == `line 49: "forms[2]": only a bowl can have nest`
+}
