@@ -540,3 +540,63 @@ test "a cylinder has no belly, but a cup that tapers to its rim has" with scenar
     expect is_on_page("<td>74</td></tr>\n<tr><td>Belly, inside</td><td>72</td>")
   })
 }
+
+const temple_bowls = `
+  {"clays": [
+    {"name": "Gangjin", "shrinkage": {"trimming_percent": 5.5, "fired_percent": 14},
+     "height_shrinkage": {"trimming_percent": 6, "fired_percent": 15.5}},
+    {"name": "Icheon", "shrinkage": {"trimming_percent": 4.5, "fired_percent": 12},
+     "wet_grams_per_ml": 1.85}
+  ], "forms": [
+    {"name": "Temple bowl", "kind": "bowl", "clays": CLAYS, "capacities_ml": CAPACITIES,
+     "outline": [{"height": 0, "diameter": 60}, {"height": 10, "diameter": 104},
+                 {"height": 35, "diameter": 142}, {"height": 70, "diameter": 160}],
+     "wall_mm": 4, "floor_mm": 5, "foot_mm": 5, "glaze_mm": 0.8, "nest": NEST}
+  ]}
+  `
+
+const gangjin = `["Gangjin"]`
+const both_clays = `["Gangjin", "Icheon"]`
+
+fn temple_studio(clays: Str, capacities: Str, nest: Str) -> Text {
+  temple_bowls.replace("CLAYS", clays).replace("CAPACITIES", capacities).replace("NEST", nest)
+}
+
+// Checks that a studio is refused with this message, and that nothing is printed or saved.
+fn check_refused(studio: Str, message: Str) {
+  with_studio(studio, () => {
+    expect run_command("studio.json --out page.html")
+      == CommandResult { exit_code: 1, stderr: "wetsize: {message}\n" }
+    expect read_file("page.html") is none
+  })
+}
+
+test "a listed capacity of more than 1,000 steps is refused" with scenarios {
+  check_refused(
+    temple_studio(gangjin, "[12000]", `{"inside": 2}`),
+    "Temple bowl: 12000 ml is more than 1,000 steps of 10 ml: raise step_ml",
+  )
+}
+
+test "listed bowls are refused in the first clay in which they don't nest" with scenarios {
+  check_refused(
+    temple_studio(both_clays, "[900, 710]", `{"inside": 1}`),
+    "Temple bowl in Icheon: the listed bowls don't fit together: 66 mm above its base, the 710 ml bowl comes too close to the 900 ml bowl",
+  )
+}
+
+test "listed bowls are refused if one is perched on another" with scenarios {
+  check_refused(
+    temple_studio(both_clays, "[500, 900]", `{"inside": 1}`)
+      .replace(`"foot_mm": 5`, `"foot_mm": 60`),
+    "Temple bowl in Gangjin: the listed bowls don't fit together: the 500 ml bowl goes less than halfway into the 900 ml bowl",
+  )
+}
+
+test "listed bowls are refused for a rim that's too high" with scenarios {
+  // By hand: the 710 ml bowl stands 10.8 mm up, and is 6 mm less deep when wet, or 5.07 when fired.
+  check_refused(
+    temple_studio(gangjin, "[280, 900, 710]", `{"outside": 1, "above_rim_mm": 5}`),
+    "Temple bowl in Gangjin: the listed bowls don't fit together: the rim of the 710 ml bowl stands 5.73 mm above that of the 900 ml bowl, and above_rim_mm is 5",
+  )
+}

@@ -2,7 +2,7 @@
 // radius that's in it, so no height goes unchecked.
 import ./form { Form }
 import ./pot { Pot }
-import ./units { Microns }
+import ./units { Microns, nearest_mm }
 
 pub const slice_height: Microns = 20
 
@@ -141,6 +141,19 @@ pub type Verdict =
   | nests(height: Microns)
   | too_close(inner: Size, outer: Size, Pinch)
   | perched(inner: Size)
+
+// Says why the bowls don't nest, given a name for each. Returns none if they do.
+pub fn Verdict.fault(self, names: [Text]) -> Text? {
+  match self {
+    :nests(_) => none
+    :too_close(inner, outer, closest) => {
+      fault = if closest.gap <= 0 { "runs into" } else { "comes too close to" }
+      height = nearest_mm(closest.slice * slice_height)
+      "{height} mm above its base, {names[inner]} {fault} {names[outer]}"
+    }
+    :perched(inner) => "{names[inner]} goes less than halfway into {names[inner - 1]}"
+  }
+}
 
 // When each bowl stands in the one before it, every bowl clears every larger one.
 spec fn all_clear(bowls: [Bowl], gap: Int) -> Bool {

@@ -5,6 +5,7 @@ import ./lid { Lid }
 import ./making { piece_name, sized }
 import ./nesting { Bowl, Verdict }
 import ./pot { Pot }
+import ./search
 import ./sizing
 import ./studio { Mistake, Studio }
 import ./units { nearest_mm }
@@ -75,22 +76,28 @@ pub fn plan(studio: Studio) -> List<PotSet> {
       is_right_set(set, studio) and is_asked_for(set.form, set.clay, studio)
     }
 
+    capacities = search.capacities_of(studio, form)
     for clay in studio.clays_for(form) {
-      sets.push(make_set(studio, form, clay, number + 1))
-      number += form.capacities_ml.size
+      sets.push(make_set(studio, form, clay, capacities, number + 1))
+      number += capacities.size
     }
   }
 
   sets
 }
 
-fn make_set(studio: Studio, form: Form, clay: Clay, first_number: Int) -> PotSet {
+fn make_set(
+  studio: Studio,
+  form: Form,
+  clay: Clay,
+  capacities: [Capacity],
+  first_number: Int,
+) -> PotSet {
   claim if succeeds {
     identical(result.form, form) and identical(result.clay, clay) and is_right_set(result, studio)
   }
 
   var pieces = List<Piece>()
-  capacities = form.capacities_ml.sorted_by(capacity => -capacity.units)
   for at, wanted in capacities {
     invariant pieces.map(piece => piece.wanted) == capacities[..at]
 
@@ -122,19 +129,12 @@ pub fn PotSet.nesting_note(self) -> Text? {
   claim (result is some(note) and note.starts_with("A nesting set"))
     == (@verdict is some(:nests(_)))
 
-  match try @verdict {
-    :nests(height) => {
-      "A nesting set: the glazed bowls clear each other, and stack {nearest_mm(height)} mm high."
-    }
-    :too_close(inner, outer, pinch) => {
-      fault = if pinch.gap <= 0 { "runs into" } else { "comes too close to" }
-      height = nearest_mm(pinch.slice * nesting.slice_height)
-      "These bowls don't nest: {height} mm above its base, No. {@pieces[inner].number} {fault} No. {@pieces[outer].number}."
-    }
-    :perched(inner) => {
-      "These bowls don't nest: No. {@pieces[inner].number} goes less than halfway into No. {@pieces[inner - 1].number}."
-    }
+  verdict = try @verdict
+  if verdict is :nests(height) {
+    return "A nesting set: the glazed bowls clear each other, and stack {nearest_mm(height)} mm high."
   }
+
+  "These bowls don't nest: {try verdict.fault(@pieces.map(piece => "No. {piece.number}"))}."
 }
 
 fn lid_for(form: Form, pot: Pot, wanted: Capacity) -> Lid? {
