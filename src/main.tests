@@ -600,3 +600,10 @@ test "listed bowls are refused for a rim that's too high" with scenarios {
     "Temple bowl in Gangjin: the listed bowls don't fit together: the rim of the 710 ml bowl stands 5.73 mm above that of the 900 ml bowl, and above_rim_mm is 5",
   )
 }
+
+test "a form is refused if too few bowls are found" with scenarios {
+  check_refused(
+    temple_studio(gangjin, "[900]", `{"inside": 12}`),
+    "Temple bowl: found only 9 of 12 inside: 710, 540, 400, 290, 200, 130, 80, 40, 20 ml",
+  )
+}
