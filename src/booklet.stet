@@ -28,9 +28,9 @@ pub fn booklet(sets: [PotSet], waste: Int) -> Html {
 }
 
 fn section(set: PotSet, waste: Int) -> Html {
-  note: Html = if set.nesting_note() is some(text) { "<p>{text}</p>" } else { "" }
+  notes: List<Html> = set.notes().map(note => "<p>{note}</p>")
   pieces = set.pieces.map(piece => piece_html(set.form, piece, waste))
-  "<section><h2>{set.title()}</h2>{note}\n{pieces}</section>\n"
+  "<section><h2>{set.title()}</h2>{notes}\n{pieces}</section>\n"
 }
 
 fn piece_html(form: Form, piece: Piece, waste: Int) -> Html {

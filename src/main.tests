@@ -607,3 +607,137 @@ test "a form is refused if too few bowls are found" with scenarios {
     "Temple bowl: found only 9 of 12 inside: 710, 540, 400, 290, 200, 130, 80, 40, 20 ml",
   )
 }
+
+// Checks the two lines under each set's title, in the terminal and on the page. Without the second,
+// both have to be just what they are when the found bowls are listed and there's no `nest`.
+fn check_found(clays: Str, nest: Str, stack_mm: Int, found: Str) {
+  verdict = "A nesting set: the glazed bowls clear each other, and stack {stack_mm} mm high."
+  line = "Found to nest: {found} ml."
+  with_studio(temple_studio(clays, "[900]", nest), () => {
+    write_file("by_hand.json", temple_studio(clays, "[900, {found}]", "null"))
+    cards = run_command("by_hand.json --out by_hand.html").stdout
+    page = read_file("by_hand.html") else panic("it was saved")
+    expect cards.count(verdict) == cards.count("== Temple") and cards.contains(verdict)
+
+    expect run_command("studio.json --out page.html")
+      == CommandResult { stdout: cards.replace(verdict, "{verdict}\n{line}") }
+    expect read_file("page.html") == page.replace(verdict, "{verdict}</p><p>{line}")
+  })
+}
+
+test "found bowls are named, and are just as if they'd been listed" with scenarios {
+  check_found(gangjin, `{"inside": 3}`, 94, "710, 540, 400")
+}
+
+test "each of a form's clays has the same found bowls" with scenarios {
+  check_found(both_clays, `{"inside": 3}`, 93, "700, 520, 380")
+}
+
+test "bowls are found to the milliliter" with scenarios {
+  check_found(`["Icheon"]`, `{"inside": 1, "step_ml": 1}`, 83, "701")
+}
+
+test "a set is found to go under one flat lid" with scenarios {
+  check_found(gangjin, `{"inside": 3, "above_rim_mm": 0}`, 78, "540, 280, 120")
+}
+
+const tea_cup = `
+  {"name": "Tea cup", "kind": "cup", "clays": ["Gangjin"], "capacities_ml": [120],
+   "outline": [{"height": 0, "diameter": 34}, {"height": 8, "diameter": 56},
+               {"height": 26, "diameter": 69}, {"height": 42, "diameter": 72},
+               {"height": 50, "diameter": 77}],
+   "wall_mm": 3, "floor_mm": 4, "foot_mm": 5, "glaze_mm": 0.7, "headroom_mm": 5}
+  `
+
+const found_cards = """
+  == Temple bowl in Gangjin ==
+  A nesting set: the glazed bowls clear each other, and stack 93 mm high.
+  Found to nest: 850, 675, 375 ml.
+
+  No. 1: Temple bowl, 850 ml, in Gangjin
+    Weigh out 609 g of clay.
+    Fired and glazed, it holds 850 ml to the brim.
+    Millimeters           Wet  Trimming  Fired
+    Gauge: mouth, inside  178       168    153
+    Gauge: depth, inside   77        72     65
+    Rim, outside          187       177    161
+    Whole height           89        84     75
+    Wall                    5         4      4
+    Floor                   6         6      5
+    Floor and foot         12        11     10
+    Foot, height            6         6      5
+    Foot, outside          70        66     60
+    Foot, inside           61        58     52
+
+  No. 2: Temple bowl, 675 ml, in Gangjin
+    Weigh out 526 g of clay.
+    Fired and glazed, it holds 675 ml to the brim.
+    Millimeters           Wet  Trimming  Fired
+    Gauge: mouth, inside  164       155    141
+    Gauge: depth, inside   72        68     61
+    Rim, outside          173       164    149
+    Whole height           84        79     71
+    Wall                    5         4      4
+    Floor                   6         6      5
+    Floor and foot         12        11     10
+    Foot, height            6         6      5
+    Foot, outside          65        62     56
+    Foot, inside           56        53     48
+
+  No. 3: Temple bowl, 510 ml, in Gangjin
+    Weigh out 441 g of clay.
+    Fired and glazed, it holds 510 ml to the brim.
+    Millimeters           Wet  Trimming  Fired
+    Gauge: mouth, inside  150       142    129
+    Gauge: depth, inside   65        61     55
+    Rim, outside          159       151    137
+    Whole height           77        72     65
+    Wall                    5         4      4
+    Floor                   6         6      5
+    Floor and foot         12        11     10
+    Foot, height            6         6      5
+    Foot, outside          60        57     52
+    Foot, inside           51        48     44
+
+  No. 4: Temple bowl, 375 ml, in Gangjin
+    Weigh out 364 g of clay.
+    Fired and glazed, it holds 375 ml to the brim.
+    Millimeters           Wet  Trimming  Fired
+    Gauge: mouth, inside  135       128    116
+    Gauge: depth, inside   59        55     50
+    Rim, outside          144       136    124
+    Whole height           71        67     60
+    Wall                    5         4      4
+    Floor                   6         6      5
+    Floor and foot         12        11     10
+    Foot, height            6         6      5
+    Foot, outside          55        52     47
+    Foot, inside           46        43     39
+
+  == Tea cup in Gangjin ==
+
+  No. 5: Tea cup, 120 ml, in Gangjin
+    Weigh out 154 g of clay.
+    Fired and glazed, it holds 120 ml with its headroom.
+    Millimeters           Wet  Trimming  Fired
+    Gauge: mouth, inside   85        80     73
+    Gauge: depth, inside   56        53     47
+    Rim, outside           92        87     79
+    Whole height           67        63     56
+    Wall                    3         3      3
+    Floor                   5         4      4
+    Floor and foot         11        10      9
+    Foot, height            6         6      5
+    Foot, outside          41        38     35
+    Foot, inside           34        32     29
+
+  """
+
+test "found bowls are numbered with the listed ones, and the next form follows on" with scenarios {
+  bowls = temple_studio(gangjin, "[510]", `{"inside": 1, "outside": 2, "step_ml": 25}`)
+  with_studio(bowls.replace("25}}", "25}}, {tea_cup}"), () => {
+    expect run_command("studio.json --out page.html") == CommandResult { stdout: found_cards }
+    expect is_on_page("93 mm high.</p><p>Found to nest: 850, 675, 375 ml.</p>\n")
+    expect is_on_page("<h2>Tea cup in Gangjin</h2>\n")
+  })
+}

@@ -124,7 +124,19 @@ fn bowls_of(form: Form, pieces: [Piece]) -> List<Bowl> {
 
 pub fn PotSet.title(self) -> Text { "{@form.name} in {@clay.name}" }
 
-pub fn PotSet.nesting_note(self) -> Text? {
+// Returns the lines that go under a set's title.
+pub fn PotSet.notes(self) -> List<Text> {
+  var notes = List<Text>()
+  if @nesting_note() is some(note) { notes.push(note) }
+  if @form.nest is not none {
+    found = @pieces.map(piece => piece.wanted).filter(wanted => not @form.capacities_ml.has(wanted))
+    notes.push("Found to nest: {search.in_words(found)}.")
+  }
+
+  notes
+}
+
+fn PotSet.nesting_note(self) -> Text? {
   // These words are said of a set that was judged to nest, and of no other.
   claim (result is some(note) and note.starts_with("A nesting set"))
     == (@verdict is some(:nests(_)))

@@ -7,7 +7,7 @@ pub fn report(sets: [PotSet], waste: Int) -> Text {
   var blocks = List<Text>()
   for set in sets {
     var heading = "== {set.title()} ==\n"
-    if set.nesting_note() is some(note) { heading.add("{note}\n") }
+    for note in set.notes() { heading.add("{note}\n") }
     blocks.push(heading)
     for piece in set.pieces {
       blocks.push(card.for_piece(set.form, piece, waste).plain_text())
