@@ -1,5 +1,5 @@
 #!/usr/bin/env python3
-"""Runs the largest pots, a finely traced outline and a long set through the built program."""
+"""Runs the largest pots, a finely traced outline, a long set and a long search through the built program."""
 import json
 import math
 import os
@@ -31,3 +31,12 @@ assert all(abs(float(holds) / int(wanted) - 1) < 0.0001 for wanted, holds in pai
 assert cards.count("A nesting set") == 1 and cards.count("don't nest") == 1
 assert "No. 304: Many, 100 ml" in cards
 assert pathlib.Path("page.html").read_text(encoding="utf-8").endswith("</html>\n")
+
+# The most bowls that can be asked for, at the largest step. Most of the 1,000 steps are tried.
+nest = {"inside": 12, "outside": 12, "step_ml": 1000, "above_rim_mm": 500}
+vats = {"name": "Vat", "kind": "bowl", "outline": bowl, "capacities_ml": [300_000], "nest": nest, **common}
+pathlib.Path("studio.json").write_text(json.dumps(studio | {"forms": [vats], "nesting_gap_mm": 10}))
+cards = subprocess.run(command, check=True, stdout=subprocess.PIPE, text=True, timeout=120).stdout
+found = [int(each) for each in re.search(r"^Found to nest: (.*) ml\.$", cards, re.M)[1].split(", ")]
+assert re.findall(r"^No\. \d+: Vat, (\d+) ml", cards, re.M) == [*map(str, [*found[:12], 300_000, *found[12:]])]
+assert len(found) == 24 and found[0] - found[-1] > 700_000 and "A nesting set" in cards, found
