@@ -1,15 +1,16 @@
 // Finds the capacities of bowls that nest with the ones that a form lists.
 import ./clay { Clay }
-import ./form { Capacity, Form, Nest, most_steps }
+import ./form { BowlCount, Capacity, Form, Nest, most_steps }
 import ./making { sized }
 import ./nesting { Bowl }
 import ./studio { Mistake, Studio }
 
-// The bowls so far in one clay, from the largest. They're kept because sizing one is slow.
-data Stack { clay: Clay, bowls: List<Bowl> }
+// A form that has `nest`, with the clays that it's made in.
+data Order { studio: Studio, form: Form, nest: Nest, clays: List<Clay> }
 
-// The capacities so far, from the largest, and their bowls in each of the form's clays.
-data Chosen { capacities: List<Capacity>, stacks: List<Stack> }
+// The capacities so far, from the largest, and a stack of their bowls for each of an order's clays.
+// The bowls are kept because sizing one is slow.
+data Chosen { capacities: List<Capacity>, stacks: List<List<Bowl>> }
 
 type Side = inside | outside
 
@@ -18,22 +19,19 @@ pub fn capacities_of(studio: Studio, form: Form) -> List<Capacity> {
   listed = form.capacities_ml.sorted_by(capacity => -capacity.units)
   nest = form.nest else return listed
 
-  start = Chosen.of_listed(studio, form, nest, listed)
-  filled = start.grown(studio, form, nest, :inside, nest.inside)
-  filled.grown(studio, form, nest, :outside, nest.outside).capacities
+  order = Order { studio, form, nest, clays: studio.clays_for(form) }
+  filled = order.grown(order.start(listed), :inside, nest.inside)
+  order.grown(filled, :outside, nest.outside).capacities
 }
 
-fn Chosen.of_listed(studio: Studio, form: Form, nest: Nest, listed: [Capacity]) -> Chosen {
+fn Order.start(self, listed: [Capacity]) -> Chosen {
   // A bowl that can't be made in any of the clays is reported before a misfit in the first.
-  stacks = studio.clays_for(form).map(clay => Stack {
-    clay,
-    bowls: listed.map(wanted => Bowl.of(form, sized(studio, form, clay, wanted))),
-  })
-
-  for stack in stacks {
-    if misfit_in(studio, nest, stack.bowls, listed) is some(why) {
+  stacks =
+    @clays.map(clay => listed.map(wanted => Bowl.of(@form, sized(@studio, @form, clay, wanted))))
+  for at, bowls in stacks {
+    if @misfit_in(bowls, listed) is some(why) {
       fail Mistake {
-        message: "{form.name} in {stack.clay.name}: the listed bowls don't fit together: {why}",
+        message: "{@form.name} in {@clays[at].name}: the listed bowls don't fit together: {why}",
       }
     }
   }
@@ -42,53 +40,42 @@ fn Chosen.of_listed(studio: Studio, form: Form, nest: Nest, listed: [Capacity]) 
 }
 
 // Adds this many bowls on one side, one at a time.
-fn Chosen.grown(self, studio: Studio, form: Form, nest: Nest, side: Side, count: Int) -> Chosen {
-  var chosen = self
+fn Order.grown(self, start: Chosen, side: Side, count: BowlCount) -> Chosen {
+  var chosen = start
   for _ in 0..count {
-    chosen = chosen.with_closest(studio, form, nest, side) else fail too_few(
-      form,
-      side,
-      count,
-      chosen.capacities.filter(each => not @capacities.has(each)),
-    )
+    chosen = @with_closest(chosen, side) else {
+      found = chosen.capacities.filter(each => not start.capacities.has(each))
+      sizes: Text = if found.is_empty() { "" } else { ": {in_words(found)}" }
+      fail Mistake {
+        message: "{@form.name}: found only {found.size} of {count} {side.name}{sizes}",
+      }
+    }
   }
 
   chosen
 }
 
-fn too_few(form: Form, side: Side, count: Int, found: [Capacity]) -> Mistake {
-  sizes: Text = if found.is_empty() { "" } else { ": {in_words(found)}" }
-  Mistake { message: "{form.name}: found only {found.size} of {count} {side.name}{sizes}" }
-}
-
 // Gauges are rounded, so a capacity may fit where one that's further off doesn't. Bisection would
 // miss it, so each is tried in turn.
-fn Chosen.with_closest(self, studio: Studio, form: Form, nest: Nest, side: Side) -> Chosen? {
+fn Order.with_closest(self, chosen: Chosen, side: Side) -> Chosen? {
   for tried in 0..most_steps {
     steps = if side is :inside { most_steps - tried } else { tried + 1 }
-    wanted = Capacity.units(steps * nest.step())
-    if not side.is_beyond(wanted, @capacities) { continue }
-    if @with_bowl(studio, form, nest, side, wanted) is some(chosen) { return chosen }
+    wanted = Capacity.units(steps * @nest.step())
+    if not side.is_beyond(wanted, chosen.capacities) { continue }
+    if @with_bowl(chosen, side, wanted) is some(next) { return next }
   }
 
   none
 }
 
 // Returns none unless, in every clay, the bowl can be made and fits together with the others.
-fn Chosen.with_bowl(
-  self,
-  studio: Studio,
-  form: Form,
-  nest: Nest,
-  side: Side,
-  wanted: Capacity,
-) -> Chosen? {
-  capacities = side.joined(@capacities, wanted)
-  var stacks = List<Stack>()
-  for stack in @stacks {
-    bowls = side.joined(stack.bowls, try bowl_for(studio, form, stack.clay, wanted))
-    if misfit_in(studio, nest, bowls, capacities) is not none { return none }
-    stacks.push(Stack { clay: stack.clay, bowls })
+fn Order.with_bowl(self, chosen: Chosen, side: Side, wanted: Capacity) -> Chosen? {
+  capacities = side.joined(chosen.capacities, wanted)
+  var stacks = List<List<Bowl>>()
+  for at, clay in @clays {
+    bowls = side.joined(chosen.stacks[at], try bowl_for(@studio, @form, clay, wanted))
+    if @misfit_in(bowls, capacities) is not none { return none }
+    stacks.push(bowls)
   }
 
   Chosen { capacities, stacks }
@@ -113,11 +100,11 @@ fn bowl_for(studio: Studio, form: Form, clay: Clay, wanted: Capacity) -> Bowl? {
 }
 
 // Says why the bowls don't fit together, or returns none if they do.
-fn misfit_in(studio: Studio, nest: Nest, bowls: [Bowl], capacities: [Capacity]) -> Text? {
+fn Order.misfit_in(self, bowls: [Bowl], capacities: [Capacity]) -> Text? {
   names = capacities.map(wanted => "the {wanted.text().without_trailing_zeros()} ml bowl")
-  if nesting.judge(bowls, studio.nesting_gap_mm.units).fault(names) is some(why) { return why }
+  if nesting.judge(bowls, @studio.nesting_gap_mm.units).fault(names) is some(why) { return why }
 
-  limit = try nest.above_rim_mm
+  limit = try @nest.above_rim_mm
   high = try nesting.high_rim(bowls, limit.units)
 
   // To the nearest millimeter, a near miss would seem to be within the limit.
