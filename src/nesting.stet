@@ -26,6 +26,9 @@ pub fn Bowl.of(form: Form, pot: Pot) -> Bowl {
   // Only the foot is let off, and none of it that the body's glaze can reach.
   claim result.foot_slices == 0 or result.foot_slices * 20 + form.glaze() <= form.foot()
 
+  // The rim's height has no glaze in it, and isn't rounded to a slice.
+  claim result.rim_height == pot.outside(:fired).height()
+
   (inside, outside) = (pot.inside(:fired), pot.outside(:fired))
   floor_slices = Size((outside.height() - inside.height() + form.glaze()) / slice_height)
 
@@ -144,6 +147,8 @@ pub type Verdict =
 
 // Says why the bowls don't nest, given a name for each. Returns none if they do.
 pub fn Verdict.fault(self, names: [Text]) -> Text? {
+  claim (result is none) == (self is :nests(_))
+
   match self {
     :nests(_) => none
     :too_close(inner, outer, closest) => {
@@ -165,15 +170,18 @@ spec fn all_clear(bowls: [Bowl], gap: Int) -> Bool {
   }
 }
 
-// In a nesting set, every bowl clears every larger one, and is down inside its neighbor. A set is
-// only turned down for a fault that it has.
+// In a nesting set, every bowl clears every larger one, and is down inside its neighbor.
+pub spec fn is_nesting_set(bowls: [Bowl], gap: Int) -> Bool {
+  at = levels(bowls)
+  all_clear(bowls, gap)
+    and every i in 1..bowls.size { not is_perched(bowls[i], bowls[i - 1], at[i] - at[i - 1]) }
+}
+
+// A set is only turned down for a fault that it has.
 pub spec fn Verdict.is_true_of(self, bowls: [Bowl], gap: Int) -> Bool {
   at = levels(bowls)
   at.size == bowls.size and match self {
-    :nests(_) => {
-      all_clear(bowls, gap)
-        and every i in 1..bowls.size { not is_perched(bowls[i], bowls[i - 1], at[i] - at[i - 1]) }
-    }
+    :nests(_) => is_nesting_set(bowls, gap)
     :too_close(inner, outer, _) => {
       outer < inner < bowls.size
         and not clears(bowls[inner], bowls[outer], at[inner] - at[outer], gap)
@@ -188,6 +196,7 @@ pub spec fn Verdict.is_true_of(self, bowls: [Bowl], gap: Int) -> Bool {
 // The bowls go from the largest to the smallest.
 pub fn judge(bowls: [Bowl], gap: Microns) -> Verdict {
   claim result.is_true_of(bowls, gap)
+  claim (result is :nests(_)) == is_nesting_set(bowls, gap)
 
   stack = levels(bowls)
   var top = 0
@@ -209,11 +218,21 @@ pub fn judge(bowls: [Bowl], gap: Microns) -> Verdict {
   :nests(top * slice_height)
 }
 
+// With each bowl standing where the verdict has it, no rim is more than this above the one before.
+pub spec fn keeps_rims(bowls: [Bowl], limit: Int) -> Bool {
+  at = levels(bowls)
+  at.size == bowls.size and every i in 1..bowls.size {
+    at[i] * 20 + bowls[i].rim_height <= at[i - 1] * 20 + bowls[i - 1].rim_height + limit
+  }
+}
+
 // A bowl's position in the list, and how far its bare rim stands above that of the one before it.
 pub data HighRim { inner: Size, rise: Microns }
 
 // Returns the first bowl whose rim rises by more than the limit. They go from the largest down.
 pub fn high_rim(bowls: [Bowl], limit: Microns) -> HighRim? {
+  claim (result is none) == keeps_rims(bowls, limit)
+
   stack = levels(bowls)
   for inner in 1..bowls.size {
     lift = (stack[inner] - stack[inner - 1]) * slice_height

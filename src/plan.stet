@@ -45,11 +45,11 @@ spec fn is_right_verdict(verdict: Verdict?, studio: Studio, form: Form, pieces: 
     }
 }
 
-// A set has one piece for each of its form's capacities.
+// A set has one piece for each capacity that its form lists, and for each that's to be found.
 pub spec fn is_right_set(set: PotSet, studio: Studio) -> Bool {
   opaque
 
-  is_permutation(set.pieces.map(piece => piece.wanted), set.form.capacities_ml)
+  search.is_right_choice(set.pieces.map(piece => piece.wanted), studio, set.form)
     and (every piece in set.pieces { is_right_piece(piece, studio, set.form, set.clay) })
     and is_right_verdict(set.verdict, studio, set.form, set.pieces)
 }
@@ -93,6 +93,8 @@ fn make_set(
   capacities: [Capacity],
   first_number: Int,
 ) -> PotSet {
+  proved require search.is_right_choice(capacities, studio, form)
+
   claim if succeeds {
     identical(result.form, form) and identical(result.clay, clay) and is_right_set(result, studio)
   }
