@@ -18,6 +18,8 @@ pub data PotSet { form: Form, clay: Clay, pieces: List<Piece>, verdict: Verdict?
 
 // A jar has a lid that fits this very pot, and nothing else has one.
 spec fn is_right_lid(lid: Lid?, form: Form, pot: Pot) -> Bool {
+  opaque
+
   own = lid else return form.kind is not :jar
   form.kind is :jar
     and own.is_drawn_for(pot, form)
@@ -26,10 +28,16 @@ spec fn is_right_lid(lid: Lid?, form: Form, pot: Pot) -> Bool {
     and own.stays_on(pot, form)
 }
 
+// Found or listed, the piece is the pot that its own capacity gives.
+spec fn is_sized_alone(piece: Piece, studio: Studio, form: Form, clay: Clay) -> Bool {
+  sized(studio, form, clay, piece.wanted) returns pot and pot == piece.pot
+}
+
 // The piece is in the set's clay, is drawn to whole gauges, and holds its own capacity within the
 // studio's tolerance.
 spec fn is_right_piece(piece: Piece, studio: Studio, form: Form, clay: Clay) -> Bool {
   piece.pot.clay == clay
+    and is_sized_alone(piece, studio, form, clay)
     and sizing.is_to_capacity(piece.pot, form, piece.wanted, studio.tolerance_percent.units)
     and sizing.is_to_gauge(piece.pot.rib)
     and is_right_lid(piece.lid, form, piece.pot)
@@ -54,6 +62,15 @@ pub spec fn is_right_set(set: PotSet, studio: Studio) -> Bool {
     and is_right_verdict(set.verdict, studio, set.form, set.pieces)
 }
 
+// A set whose form has `nest` is called a nesting set, and its own pots keep any limit on rims.
+spec fn is_nested_as_asked(set: PotSet, studio: Studio) -> Bool {
+  opaque
+
+  nest = set.form.nest else return true
+  set.verdict is some(:nests(_))
+    and search.is_as_asked(bowls_of(set.form, set.pieces), studio, nest)
+}
+
 spec fn is_asked_for(form: Form, clay: Clay, studio: Studio) -> Bool {
   studio.forms.has(form) and studio.clays.has(clay)
 }
@@ -61,6 +78,10 @@ spec fn is_asked_for(form: Form, clay: Clay, studio: Studio) -> Bool {
 pub fn plan(studio: Studio) -> List<PotSet> {
   claim if succeeds {
     every set in result { is_right_set(set, studio) }
+  }
+
+  claim if succeeds {
+    every set in result { is_nested_as_asked(set, studio) }
   }
 
   // Each set is of one of the studio's forms and clays, and there's one for each clay of each form.
@@ -73,7 +94,9 @@ pub fn plan(studio: Studio) -> List<PotSet> {
   var sets = List<PotSet>(), number = 0
   for form in studio.forms {
     invariant every set in sets {
-      is_right_set(set, studio) and is_asked_for(set.form, set.clay, studio)
+      is_right_set(set, studio)
+        and is_nested_as_asked(set, studio)
+        and is_asked_for(set.form, set.clay, studio)
     }
 
     capacities = search.capacities_of(studio, form)
@@ -94,20 +117,37 @@ fn make_set(
   first_number: Int,
 ) -> PotSet {
   proved require search.is_right_choice(capacities, studio, form)
+  proved require studio.clays_for(form) returns clays and clays.has(clay)
 
   claim if succeeds {
     identical(result.form, form) and identical(result.clay, clay) and is_right_set(result, studio)
   }
 
+  claim if succeeds { is_nested_as_asked(result, studio) }
+
   var pieces = List<Piece>()
   for at, wanted in capacities {
     invariant pieces.map(piece => piece.wanted) == capacities[..at]
+    invariant every piece in pieces { is_right_piece(piece, studio, form, clay) }
 
     pot = sized(studio, form, clay, wanted)
     pieces.push(Piece { number: first_number + at, wanted, lid: lid_for(form, pot, wanted), pot })
   }
 
-  PotSet { form, clay, verdict: verdict_on(studio, form, pieces), pieces }
+  verdict = verdict_on(studio, form, pieces)
+  prove if form.nest is some(nest) {
+    pieces.size >= 2 and search.is_as_asked(bowls_of(form, pieces), studio, nest)
+  } by {
+    prove pieces.size >= 2
+    prove bowls_of(form, pieces) returns _
+    prove every at, piece in pieces {
+      search.bowl_for(studio, form, clay, piece.wanted) == bowls_of(form, pieces)[at]
+    }
+
+    search.fits_as_asked(bowls_of(form, pieces), studio, form, clay, capacities)
+  }
+
+  PotSet { form, clay, verdict, pieces }
 }
 
 fn verdict_on(studio: Studio, form: Form, pieces: [Piece]) -> Verdict? {

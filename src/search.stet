@@ -118,6 +118,27 @@ pub spec fn is_right_choice(capacities: [Capacity], studio: Studio, form: Form) 
     and order.fit_together(capacities)
 }
 
+// In any of the form's clays, the bowls for the chosen capacities are as they were asked for.
+pub proof fn fits_as_asked(
+  bowls: [Bowl],
+  studio: Studio,
+  form: Form,
+  clay: Clay,
+  capacities: [Capacity],
+) {
+  require is_right_choice(capacities, studio, form)
+  require studio.clays_for(form) returns clays and clays.has(clay)
+  require are_bowls_for(bowls, studio, form, clay, capacities)
+
+  claim if form.nest is some(nest) { bowls.size >= 2 and is_as_asked(bowls, studio, nest) }
+
+  order = order_for(studio, form) else return
+  prove order.fit_in(clay, capacities)
+  prove every others: List<Bowl> {
+    if are_bowls_for(others, studio, form, clay, capacities) { identical(others, bowls) }
+  }
+}
+
 fn order_for(studio: Studio, form: Form) -> Order? {
   Order { studio, form, nest: try form.nest, clays: studio.clays_for(form) catch _ { return none } }
 }
@@ -270,7 +291,7 @@ fn Side.joined<T: Copy>(self, so_far: [T], take added: T) -> List<T> {
 }
 
 // Returns none if the bowl can't be made.
-fn bowl_for(studio: Studio, form: Form, clay: Clay, wanted: Capacity) -> Bowl? {
+pub fn bowl_for(studio: Studio, form: Form, clay: Clay, wanted: Capacity) -> Bowl? {
   claim if sized(studio, form, clay, wanted) returns pot {
     result == Bowl.of(form, pot)
   } else {
