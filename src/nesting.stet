@@ -201,6 +201,10 @@ pub fn judge(bowls: [Bowl], gap: Microns) -> Verdict {
   stack = levels(bowls)
   var top = 0
   for inner, bowl in bowls {
+    invariant every i in 0..inner {
+      every j in 0..i { clears(bowls[i], bowls[j], stack[i] - stack[j], gap) }
+    }
+
     if inner > 0 and is_perched(bowl, bowls[inner - 1], stack[inner] - stack[inner - 1]) {
       return :perched(inner)
     }

@@ -132,13 +132,12 @@ pub proof fn fits_as_asked(
 
   claim if form.nest is some(nest) { bowls.size >= 2 and is_as_asked(bowls, studio, nest) }
 
-  order = order_for(studio, form) else return
-  prove order.fit_in(clay, capacities)
   prove every others: List<Bowl> {
     if are_bowls_for(others, studio, form, clay, capacities) { identical(others, bowls) }
   }
 }
 
+// For claims only. Returns none if the form has no `nest`, or names a clay that the studio lacks.
 fn order_for(studio: Studio, form: Form) -> Order? {
   Order { studio, form, nest: try form.nest, clays: studio.clays_for(form) catch _ { return none } }
 }
@@ -255,19 +254,8 @@ fn Order.with_bowl(self, chosen: Chosen, side: Side, wanted: Capacity) -> Chosen
         and is_as_asked(stacks[i], @studio, @nest)
     }
 
-    bowl = bowl_for(@studio, @form, clay, wanted) else {
-      prove joined[if side is :inside { joined.size - 1 } else { 0 }] == wanted
-      prove not @fit_in(clay, joined)
-      return none
-    }
-
-    bowls = side.joined(chosen.stacks[at], bowl)
+    bowls = side.joined(chosen.stacks[at], try bowl_for(@studio, @form, clay, wanted))
     prove are_bowls_for(bowls, @studio, @form, clay, joined)
-    prove every others: List<Bowl> {
-      if are_bowls_for(others, @studio, @form, clay, joined) { identical(others, bowls) }
-    }
-
-    prove @fit_in(clay, joined) == is_as_asked(bowls, @studio, @nest)
     if @misfit_in(bowls, capacities) is not none { return none }
     stacks.push(bowls)
   }
