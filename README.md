@@ -21,10 +21,12 @@ ruler shows whether the printer kept the size. A large template comes in overlap
 
 Widths are diameters, and every length is of the bare clay. Each piece has a rib for its wet inside
 and a template for trimming its outside. A jar also has one for its wet outside. A set of bowls is
-told whether it nests, and if not, why.
+told whether it nests, and if not, why. The program can also [find the bowls that
+nest](#finding-bowls-that-nest).
 
-It exits with 1 for a mistake in the studio's file or a piece that can't be made, and then writes
-nothing. It exits with 2 for a wrong option, or a file that can't be read or saved.
+It exits with 1 for a mistake in the studio's file, a piece that can't be made or a nesting set that
+can't be found, and then writes nothing. It exits with 2 for a wrong option, or a file that can't be
+read or saved.
 
 ## The studio's file
 Start from [examples/studio.json](examples/studio.json). A field with no default is required.
@@ -55,6 +57,34 @@ Start from [examples/studio.json](examples/studio.json). A field with no default
 | `foot_mm` | 0 | The height of a foot that's as wide as the outline's lowest mark |
 | `headroom_mm` | 0 | How far below the bare rim the capacity is measured |
 | `lid` | | Optional, for a jar: `play_mm` on each side of the flange (0.5), the flange's depth `flange_mm` (6), `overhang_mm` past the rim (2), and the dome's `rise_mm` (8) |
+| `nest` | | Optional, for a bowl: asks for more bowls that nest with the listed ones, as below |
+
+## Finding bowls that nest
+List the sizes that you know, and say how many more you want. With this in place of its capacities,
+the example's temple bowl becomes a set of four:
+
+    "capacities_ml": [510],
+    "nest": {"inside": 1, "outside": 2, "step_ml": 25},
+
+Found bowls are ordinary pieces, and each of the form's sets gets a line that you can copy them from:
+
+    == Temple bowl (발우) in Gangjin ==
+    A nesting set: the glazed bowls clear each other, and stack 93 mm high.
+    Found to nest: 850, 675, 375 ml.
+
+| In `nest` | Default | Meaning |
+|-|-|-|
+| `inside`, `outside` | 0 | How many bowls to add inside the smallest listed one, and around the largest. Each is from 0 to 12, and they can't both be 0 |
+| `step_ml` | 10 | A whole number from 1 to 1,000. A found capacity is from 1 to 1,000 whole steps. A listed one needn't be whole steps, but can't be more than 1,000 of them |
+| `above_rim_mm` | no limit | How far a fired, bare rim may stand above that of the bowl that it sits in, from 0 to 500. Use 0 for a set that goes under one flat lid |
+
+Capacities fit together if, in every one of the form's clays, they can all be made, are a nesting set
+and keep any limit on rims. Bowls are added one at a time, the inside ones first, and each is the
+closest that fits together with all those so far. Gauges are rounded, so one that's further off
+doesn't always fit too. Every step is tried in turn, which can take some seconds.
+
+The run is refused if the listed bowls don't fit together, and you're told in which clay and why. It's
+also refused if too few are found, and you're given the ones that were.
 
 ## Warnings on a card
 A piece with a warning is still made, and the exit code is still 0. Lengths are compared before
@@ -94,7 +124,7 @@ the neck,** as with `"lid": {"flange_mm": 10}`. A set's largest jar needs the lo
 **Proved**
 - A length that's worked back to its wet or trimming size shrinks to that length again.
 - What's printed and saved is made from the plan for the studio that was read, with its own waste.
-  Each set in that plan has one piece for each of its form's capacities, all in the set's clay.
+  Each set in that plan has one piece for each listed or found capacity, all in the set's clay.
   Choosing each form's clays for its sets, and laying out the cards and the page, are only tested.
 - Every piece's rib is drawn to a wet mouth and depth in whole millimeters. A lid's rib isn't.
 - Every jar has a lid in its own clay, and nothing else has one. Made to any of its card's three
@@ -109,6 +139,13 @@ the neck,** as with `"lid": {"flange_mm": 10}`. A set's largest jar needs the lo
   in. Sliced bowls are only turned down for a fault that they have. The slices leave out no height,
   and only the bare foot is let off. Each slice's radius, and the floor's height and the foot's width
   that decide where a bowl stands, are only tested.
+- Every set of a form with `nest` is called a nesting set, and has no rim higher than was allowed,
+  with each bowl standing where that verdict has it. The verdict errs low, so a real rim may be
+  slightly higher.
+- Such a set has the listed bowls, and as many more on each side as were asked for. Each found one is
+  a whole number of steps, and is the closest that fitted together with those before it, in all of
+  the form's clays. It's sized just as a listed one is. That its card and templates then match those
+  of a form without `nest` is only tested, and so are the "Found to nest" line and the refusals.
 - A piece's card warns of a thin lip exactly when its own trimming template, shrunk to the micron,
   has one. A lid's card never does. The warning's figure is only tested, and so is the upright foot
   that stands in for the lowest mark of a very shallow body.
@@ -136,5 +173,7 @@ the neck,** as with `"lid": {"flange_mm": 10}`. A set's largest jar needs the lo
   every template, and the capacities, weights and lids. test/measure_nesting.py measures pairs of
   bowls there, on either side of where they start to nest, for seven outlines, with and without feet.
   test/measure_warnings.py measures drawn rims and lids there, and checks each warning and its figure.
+  test/measure_sets.py finds drawn sets by listing capacities run after run, measures their rims
+  there, and checks that `nest` gives the same cards and page, or is refused where that fails.
 
 The page's layout hasn't been tried in a browser or on a printer, so measure the grid before you cut.
