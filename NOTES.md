@@ -1,7 +1,11 @@
 # Notes
 
 ## Open questions
-None.
+- **May a weight be rounded to less clay than the piece itself has?** You asked for the nearest step
+  of the scale, but rule 6 says that a weight is enough to make the piece. A cup that's 129 g of clay,
+  and 142 g with 10% waste, would get 100 g in steps of 100, and 0 g in steps of 500. For now rule 6
+  wins: where the nearest step is less than the piece with no waste at all, the card gives the step
+  above. Rounding may still use up all of the allowance for waste. Should some of it be kept?
 
 ## Rules that must always hold
 1. A pot that's made to its template, shrunk by my figures and glazed holds what I asked for, within
@@ -19,6 +23,9 @@ None.
 9. A form with `nest` gives only nesting sets, with no rim higher than I allowed.
 10. Each found bowl is the closest that fits: no capacity that was passed over would have.
 11. Every card and template is just as if I had listed the found capacities myself.
+12. Every weight on a card is a whole number of the scale's steps.
+13. The scale's step changes nothing but the weights. The same pieces are made, with the same lengths,
+    capacities, warnings, verdicts and templates.
 
 ## Other rules
 - An outline is the outside of the fired clay, under the glaze and above the foot. The inside follows
@@ -38,8 +45,11 @@ None.
   Any other piece has both if, to the nearest millimeter, its wet inside is wider somewhere than its
   mouth.
 - Lengths on a card go to the nearest millimeter, each by itself, so they may not add up. A lid's
-  flange is rounded down and its cover up, at each stage. Weights are rounded up to a gram.
-- A weight is for the trimmed shape at its wet size, with a solid foot, plus the waste.
+  flange is rounded down and its cover up, at each stage.
+- A weight is for the trimmed shape at its wet size, with a solid foot, plus the waste. It's rounded up
+  to a gram, and then to the nearest step of the scale, with a half going up. If that's less than the
+  same shape weighs with no waste, it's the step above instead, and the card doesn't remark on it.
+- `scale_step_g` is written without a point, as the counts in `nest` are, so `10.0` is refused.
 - A foot ring is as thick as the wall. A foot that's too narrow for that is left solid.
 - A nested bowl stands on its bare foot ring in the next larger one. Everything above the foot has
   to clear by the nesting gap, which is measured sideways. The glaze on top of a rim counts here.
