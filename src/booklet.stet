@@ -5,12 +5,12 @@ import ./form { Form }
 import ./plan { Piece, PotSet }
 import ./pot { Pot }
 import ./template { Cut }
+import ./weighing { Weighing }
 
 const style: Html = embed "booklet_style.html"
 
-// `waste` is in hundredths of a percent.
-pub fn booklet(sets: [PotSet], waste: Int) -> Html {
-  sections = sets.map(set => section(set, waste))
+pub fn booklet(sets: [PotSet], weighing: Weighing) -> Html {
+  sections = sets.map(set => section(set, weighing))
   """
     <!doctype html>
     <html lang="en">
@@ -27,15 +27,15 @@ pub fn booklet(sets: [PotSet], waste: Int) -> Html {
     """
 }
 
-fn section(set: PotSet, waste: Int) -> Html {
+fn section(set: PotSet, weighing: Weighing) -> Html {
   notes: List<Html> = set.notes().map(note => "<p>{note}</p>")
-  pieces = set.pieces.map(piece => piece_html(set.form, piece, waste))
+  pieces = set.pieces.map(piece => piece_html(set.form, piece, weighing))
   "<section><h2>{set.title()}</h2>{notes}\n{pieces}</section>\n"
 }
 
-fn piece_html(form: Form, piece: Piece, waste: Int) -> Html {
+fn piece_html(form: Form, piece: Piece, weighing: Weighing) -> Html {
   label = "No. {piece.number}"
-  var html = card_html(for_piece(form, piece, waste))
+  var html = card_html(for_piece(form, piece, weighing))
   html.add(figures(label, piece.pot, :wet_inside))
 
   // A jar's rib may not pass its mouth, so it's checked from the outside too.
@@ -43,7 +43,7 @@ fn piece_html(form: Form, piece: Piece, waste: Int) -> Html {
   html.add(figures(label, piece.pot, :trimming_outside))
 
   if piece.lid is some(lid) {
-    html.add(card_html(for_lid(form, piece, lid, waste)))
+    html.add(card_html(for_lid(form, piece, lid, weighing)))
     html.add(figures("{label} lid", lid.pot, :wet_inside))
     html.add(figures("{label} lid", lid.pot, :trimming_outside))
   }

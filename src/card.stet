@@ -9,6 +9,7 @@ import ./outline
 import ./plan { Piece }
 import ./pot { Pot }
 import ./units { Microns, WholeMm, milliliters, nearest_mm }
+import ./weighing { Weighing }
 
 pub data Row { label: Text, wet: WholeMm, trimming: WholeMm, fired: WholeMm }
 
@@ -26,8 +27,7 @@ spec fn has_belly(rows: [Row]) -> Bool {
   any row in rows { row.label.starts_with("Belly") }
 }
 
-// `waste` is in hundredths of a percent.
-pub fn for_piece(form: Form, piece: Piece, waste: Int) -> Card {
+pub fn for_piece(form: Form, piece: Piece, weighing: Weighing) -> Card {
   // The card warns of a thin lip exactly when the piece's own trimming template has one.
   claim result.says("Thin lip")
     == lip.is_set_in(piece.pot.outside(:fired), form.wall_mm.units, 2 * form.wall_mm.units)
@@ -41,7 +41,7 @@ pub fn for_piece(form: Form, piece: Piece, waste: Int) -> Card {
   holds = milliliters(pot.capacity(form.glaze(), form.headroom()))
   level: Text = if form.headroom() == 0 { "to the brim" } else { "with its headroom" }
   var notes: List<Text> = [
-    "Weigh out {pot.grams(waste)} g of clay.",
+    "Weigh out {weighing.grams_for(pot)} g of clay.",
     "Fired and glazed, it holds {holds} ml {level}.",
   ]
 
@@ -61,7 +61,7 @@ spec fn shows(row: Row, label: Str, calipers: Calipers) -> Bool {
     and (row.wet, row.trimming, row.fired) == (calipers.wet, calipers.trimming, calipers.fired)
 }
 
-pub fn for_lid(form: Form, jar: Piece, lid: Lid, waste: Int) -> Card {
+pub fn for_lid(form: Form, jar: Piece, lid: Lid, weighing: Weighing) -> Card {
   // The card has the very figures that were proved to fit the jar.
   claim result.rows.size >= 2
     and shows(result.rows[0], "Flange, at most", lid.flange)
@@ -75,7 +75,7 @@ pub fn for_lid(form: Form, jar: Piece, lid: Lid, waste: Int) -> Card {
 
   pot = lid.pot
   var notes: List<Text> = [
-    "Weigh out {pot.grams(waste)} g of clay.",
+    "Weigh out {weighing.grams_for(pot)} g of clay.",
     "Throw it upside down, and dry it with its jar.",
   ]
 

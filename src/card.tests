@@ -3,8 +3,11 @@ import ./lid
 import ./samples { Shape, plain_clay }
 import ./sizing
 
+const no_waste = Weighing { waste: 0, step: 1 }
+
 fn card_of(form: Form) -> Card {
-  for_piece(form, Piece { number: 1, wanted: 300, pot: sizing.size(form, plain_clay, 300, 200) }, 0)
+  piece = Piece { number: 1, wanted: 300, pot: sizing.size(form, plain_clay, 300, 200) }
+  for_piece(form, piece, no_waste)
 }
 
 fn has_row(form: Form, label: Str) -> Bool { card_of(form).rows.any(row => row.label == label) }
@@ -24,7 +27,7 @@ test "an upright wall has no belly at any size, however its rib leans" (
   form = Form { ..samples.form_of(marks), lines: if is_smooth { :smooth } else { :straight } }
   wanted = Capacity.units(50_000 + Int(size) * 3000)
   piece = Piece { number: 1, wanted, pot: sizing.size(form, plain_clay, wanted, 200) }
-  expect not for_piece(form, piece, 0).rows.any(row => row.label.starts_with("Belly"))
+  expect not for_piece(form, piece, no_waste).rows.any(row => row.label.starts_with("Belly"))
 }
 
 test "a form that narrows has a belly only if it's wider somewhere than at its mouth" {
@@ -57,7 +60,7 @@ test "a lid's fired figures are rounded to the safe side too" {
   style = LidStyle { play_mm: 0.1, overhang_mm: 0.6 }
   form = Form { ..samples.form_of([(0, 88), (84, 88)]), kind: :jar, lid: style }
   jar = Piece { number: 1, wanted: 377.491, pot: sizing.size(form, plain_clay, 377.491, 200) }
-  expect for_lid(form, jar, lid.fit(form, jar.pot), 0).rows[..2] == [
+  expect for_lid(form, jar, lid.fit(form, jar.pot), no_waste).rows[..2] == [
     Row { label: "Flange, at most", wet: 94, trimming: 90, fired: 75 },
     Row { label: "Cover, at least", wet: 112, trimming: 106, fired: 90 },
   ]

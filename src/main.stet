@@ -23,31 +23,32 @@ fn run(options: Options) {
   // Nothing is saved unless every piece can be made.
   claim before io.save(_, _) { plan returned _ }
 
-  // What's saved and printed is the plan for the studio that was read, with that studio's waste.
+  // What's saved and printed is the plan for the studio that was read, with that studio's waste and
+  // its scale's step.
   claim before io.save(_, page) {
     last studio.read returned given
       and last plan(planned) returned made
       and identical(planned, given)
-      and page == booklet(made, given.waste_percent.units).text().bytes
+      and page == booklet(made, given.weighing()).text().bytes
   }
 
   claim before io.write_stdout(cards) {
     last studio.read returned given
       and last plan(planned) returned made
       and identical(planned, given)
-      and cards == report(made, given.waste_percent.units).bytes
+      and cards == report(made, given.weighing()).bytes
   }
 
   source = options.studio.path()
   described = studio.read(io.read_text(source))
   sets = plan(described)
-  waste = described.waste_percent.units
+  weighing = described.weighing()
   if options.out is some(out) {
     if io.is_same_file(source, out.path()) { fail WouldOverwriteStudio {} }
-    io.save(out.path(), booklet(sets, waste).text())
+    io.save(out.path(), booklet(sets, weighing).text())
   }
 
-  io.write_stdout(report(sets, waste))
+  io.write_stdout(report(sets, weighing))
 }
 
 fn report_error(exit_code: u8, message: Str) -> u8 {

@@ -188,7 +188,10 @@ test "each form makes a set in each of its clays, from the largest piece down" w
 // Returns what's said about nesting, once a part of the example has been replaced.
 fn nesting_notes(original: Str, replacement: Str) -> List<Text> {
   described = studio.read(example.replace(original, replacement))
-  report(plan(described), 0).lines().filter(line => line.contains("nest")).map(line => Text(line))
+  report(plan(described), described.weighing())
+    .lines()
+    .filter(line => line.contains("nest"))
+    .map(line => Text(line))
 }
 
 test "a set of several bowls is told whether it nests, and why not" {
@@ -740,4 +743,102 @@ test "found bowls are numbered with the listed ones, and the next form follows o
     expect is_on_page("93 mm high.</p><p>Found to nest: 850, 675, 375 ml.</p>\n")
     expect is_on_page("<h2>Tea cup in Gangjin</h2>\n")
   })
+}
+
+// A studio with the example's two clays, and this form.
+fn two_clay_studio(form: Str) -> Text { "{temple_bowls.cut_text(`"forms"`).0}\"forms\": [{form}]}" }
+
+fn tea_cups(clays: Str, capacities: Str) -> Text {
+  two_clay_studio(tea_cup.replace(gangjin, clays).replace("[120]", capacities))
+}
+
+// Returns cards, printed or on the page, with these weights in place of their own.
+fn with_weights(cards: Str, weights: [Int]) -> Text {
+  parts = cards.split_text("Weigh out ").list()
+  expect parts.size == weights.size + 1
+
+  var text = Text(parts[0])
+  for at, grams in weights {
+    rest = parts[at + 1].cut_text(" g of clay.").1 else panic("a weight is in grams")
+    text.add("Weigh out {grams} g of clay.{rest}")
+  }
+
+  text
+}
+
+// Checks the weights that a step gives, in the terminal and on the page. All else has to be just
+// what it is without the step.
+fn check_weights(studio: Str, step: Int, weights: [Int]) {
+  with_studio(with_setting(studio, "\"scale_step_g\": {step}"), () => {
+    write_file("plain.json", studio)
+    cards = run_command("plain.json --out plain.html").stdout
+    page = read_file("plain.html") else panic("it was saved")
+
+    expect run_command("studio.json --out page.html")
+      == CommandResult { stdout: with_weights(cards, weights) }
+    expect read_file("page.html") == with_weights(page, weights)
+  })
+}
+
+test "cups are weighed to the nearest step of the scale" with scenarios {
+  check_weights(tea_cups(both_clays, "[60, 120]"), 10, [150, 100, 140, 90])
+}
+
+const honey_jars = `
+  {"name": "Honey jar", "kind": "jar", "clays": ["Icheon"], "capacities_ml": [500, 4000],
+   "outline": [{"height": 0, "diameter": 80}, {"height": 45, "diameter": 132},
+               {"height": 95, "diameter": 160}, {"height": 128, "diameter": 128},
+               {"height": 138, "diameter": 90}, {"height": 152, "diameter": 88}],
+   "wall_mm": 5, "floor_mm": 6, "foot_mm": 6, "glaze_mm": 0.8}
+  `
+
+test "a jar and its lid are each weighed in steps by themselves" with scenarios {
+  check_weights(two_clay_studio(honey_jars), 10, [2270, 250, 610, 100])
+}
+
+test "found bowls are weighed in steps, as listed ones are" with scenarios {
+  check_weights(temple_studio(gangjin, "[900]", `{"inside": 3}`), 50, [650, 550, 450, 400])
+}
+
+test "the waste is added before a weight goes to its step" with scenarios {
+  check_weights(with_setting(tea_cups(gangjin, "[60, 120]"), `"waste_percent": 10`), 2, [142, 96])
+}
+
+test "a step of 1 changes no weight" with scenarios {
+  check_weights(tea_cups(`["Icheon"]`, "[120]"), 1, [137])
+}
+
+const basin = `
+  {"name": "Basin", "kind": "bowl", "clays": ["Gangjin"], "capacities_ml": [20000],
+   "outline": [{"height": 0, "diameter": 60}, {"height": 10, "diameter": 104},
+               {"height": 35, "diameter": 142}, {"height": 70, "diameter": 160}],
+   "wall_mm": 9, "floor_mm": 12, "foot_mm": 12, "glaze_mm": 0.8}
+  `
+
+test "a basin is weighed in whole kilograms" with scenarios {
+  check_weights(two_clay_studio(basin), 1000, [11_000])
+}
+
+test "a coarse step never leaves a cup short of clay" with scenarios {
+  // These are 154, 103, 137 and 92 g with their waste, and 128, 86, 114 and 77 g without it.
+  check_weights(tea_cups(both_clays, "[60, 120]"), 100, [200, 100, 200, 100])
+}
+
+test "a lid that's under half a step still gets clay" with scenarios {
+  // With their waste, the jars are 2,269 and 611 g, and the lids 253 and 95. The larger jar is
+  // 1,891 g without it, so it can be rounded down.
+  check_weights(two_clay_studio(honey_jars), 1000, [2000, 1000, 1000, 1000])
+}
+
+test "with no waste to use up, no weight is rounded down" with scenarios {
+  // By hand, the jar is 493.9 g, and its lid is just over 150.
+  check_weights(with_setting(one_jar(), `"waste_percent": 0`), 10, [500, 160])
+}
+
+test "a scale's step that isn't a whole number from 1 to 1,000 is refused" with scenarios {
+  (step, reason) = each(("0", "must be 1 to 1000"), ("2.5", "must be a whole number"))
+  check_refused(
+    with_setting(tea_cups(`["Icheon"]`, "[120]"), "\"scale_step_g\": {step}"),
+    "line 6: \"scale_step_g\": {reason}",
+  )
 }

@@ -1,18 +1,18 @@
 // What's printed in the terminal.
 import ./card
 import ./plan { PotSet }
+import ./weighing { Weighing }
 
-// `waste` is in hundredths of a percent.
-pub fn report(sets: [PotSet], waste: Int) -> Text {
+pub fn report(sets: [PotSet], weighing: Weighing) -> Text {
   var blocks = List<Text>()
   for set in sets {
     var heading = "== {set.title()} ==\n"
     for note in set.notes() { heading.add("{note}\n") }
     blocks.push(heading)
     for piece in set.pieces {
-      blocks.push(card.for_piece(set.form, piece, waste).plain_text())
+      blocks.push(card.for_piece(set.form, piece, weighing).plain_text())
       if piece.lid is some(lid) {
-        blocks.push(card.for_lid(set.form, piece, lid, waste).plain_text())
+        blocks.push(card.for_lid(set.form, piece, lid, weighing).plain_text())
       }
     }
   }

@@ -5,6 +5,7 @@ import unicode
 import ./clay { Clay }
 import ./form { Form, most_steps }
 import ./units { Percent }
+import ./weighing { ScaleStep, Weighing }
 
 pub type Tolerance = Percent where 0.01 <= it <= 50
 pub type Waste = Percent where 0 <= it <= 500
@@ -16,6 +17,7 @@ pub data Studio {
   forms: Forms,
   tolerance_percent: Tolerance = 2,
   waste_percent: Waste = 20,  // Clay that's lost as slurry and trimmings, on top of the pot's own.
+  scale_step_g: ScaleStep = 1,
   nesting_gap_mm: Gap = 1,
 }
 
@@ -34,6 +36,12 @@ pub fn read(text: Str) -> Studio {
   }
 
   studio
+}
+
+pub fn Studio.weighing(self) -> Weighing {
+  claim result.waste == @waste_percent.units and result.step == @scale_step_g
+
+  Weighing { waste: @waste_percent.units, step: @scale_step_g }
 }
 
 // Returns the clays that a form is made in, in the form's order.

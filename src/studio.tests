@@ -71,3 +71,19 @@ test "only a bowl can have nest" {
   expect mistake_with(`"jar"`, "\"jar\", {nest}")
     == `line 49: "forms[2]": only a bowl can have nest`
 }
+
+fn mistake_in_scale_step(step: Str) -> Text {
+  mistake_with(`"forms"`, "\"scale_step_g\": {step}, \"forms\"")
+}
+
+test mistake_in_scale_step {
+  "1"    => "no mistake"
+  "1000" => "no mistake"
+  "0"    => `line 14: "scale_step_g": must be 1 to 1000`
+  "-10"  => `line 14: "scale_step_g": must be 1 to 1000`
+  "1001" => `line 14: "scale_step_g": must be 1 to 1000`
+  "2.5"  => `line 14: "scale_step_g": must be a whole number`
+  "10.0" => `line 14: "scale_step_g": must be a whole number, without a point`
+  `"10"` => `line 14: "scale_step_g": must be a whole number`
+  "null" => `line 14: "scale_step_g": is null`
+}
