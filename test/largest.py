@@ -32,6 +32,13 @@ assert cards.count("A nesting set") == 1 and cards.count("don't nest") == 1
 assert "No. 304: Many, 100 ml" in cards
 assert pathlib.Path("page.html").read_text(encoding="utf-8").endswith("</html>\n")
 
+# The coarsest scale changes the weights and nothing else, even with the most waste.
+pathlib.Path("studio.json").write_text(json.dumps(studio | {"scale_step_g": 1000, "waste_percent": 500}))
+stepped = subprocess.run(command, check=True, stdout=subprocess.PIPE, text=True, timeout=120).stdout
+weight = re.compile(r"Weigh out (\d+) g")
+assert weight.sub("", stepped) == weight.sub("", cards)
+assert all(int(grams) > 0 and int(grams) % 1000 == 0 for grams in weight.findall(stepped))
+
 # The most bowls that can be asked for, at the largest step. Most of the 1,000 steps are tried.
 nest = {"inside": 12, "outside": 12, "step_ml": 1000, "above_rim_mm": 500}
 vats = {"name": "Vat", "kind": "bowl", "outline": bowl, "capacities_ml": [300_000], "nest": nest, **common}

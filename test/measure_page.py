@@ -181,10 +181,24 @@ def check_wall(form, inside, outside):
     assert inside[-1][0] >= thicker.radius(outside[-1][1]), "the wall is too thick"
 
 
+def on_scale(grams, bare, step):
+    """Of the scale's marks that are enough for the bare piece, returns the nearest, or the higher of two."""
+    marks = [mark for mark in range(0, grams + 2 * step, step) if mark >= bare]
+    return min(marks, key=lambda mark: (abs(mark - grams), -mark))
+
+
 def check_weight(studio, card, rib, trimmed, clay):
     body = volume(resized(trimmed, clay, "trimming", "wet")) - volume(rib)
-    grams = body * clay.get("wet_grams_per_ml", 1.9) * (1 + studio.get("waste_percent", 20) / 100)
-    assert -0.1 <= card.grams - grams < 1.1, f"it needs {grams} g, and not {card.grams}"
+    bare = body * clay.get("wet_grams_per_ml", 1.9)
+    grams = bare * (1 + studio.get("waste_percent", 20) / 100)
+    step = studio.get("scale_step_g", 1)
+    assert card.grams % step == 0 and card.grams >= bare - 0.1, f"{card.grams} g for a piece of {bare}"
+
+    # The page is measured to a tenth of a gram, either way.
+    allowed = [on_scale(math.ceil(grams + error), bare + error, step) for error in (-0.1, 0.1)]
+    assert card.grams in allowed, f"it needs {grams} g, and not {card.grams}"
+    checked["weights rounded down"] += card.grams < grams - 1
+    checked["weights kept from falling short"] += card.grams - grams > step / 2 + 1.1
 
 
 def check_piece(studio, form, clay, wanted, card, rib, trimmed):
@@ -372,6 +386,9 @@ if __name__ == "__main__":
         check_studio(drawn_studio(draw))
     for _ in range(10):
         check_studio(with_own_figures(drawn_studio(draw), draw))
+    for step, waste in [(2, 0), (7, 20), (10, 1), (25, 500), (50, 20), (50, 5), (333, 20), (1000, 20)]:
+        check_studio(drawn_studio(draw) | {"scale_step_g": step, "waste_percent": waste})
     kinds = ["pieces", "lids", "nesting", "not nesting", "templates in parts"]
+    kinds += ["weights rounded down", "weights kept from falling short"]
     assert all(checked[kind] >= 3 for kind in kinds), checked
     print(dict(checked))
