@@ -23,6 +23,10 @@ spec fn Card.says(self, words: Str) -> Bool {
   any note in @notes { note.starts_with(words) }
 }
 
+spec fn Card.gives_weight(self, grams: Int) -> Bool {
+  @notes.size > 0 and @notes[0] == "Weigh out {grams} g of clay."
+}
+
 spec fn has_belly(rows: [Row]) -> Bool {
   any row in rows { row.label.starts_with("Belly") }
 }
@@ -36,6 +40,8 @@ pub fn for_piece(form: Form, piece: Piece, weighing: Weighing) -> Card {
   claim if has_belly(result.rows) {
     any i in 1..form.outline.size { form.outline[i].diameter < form.outline[i - 1].diameter }
   }
+
+  claim result.gives_weight(weighing.grams_for(piece.pot))
 
   pot = piece.pot
   holds = milliliters(pot.capacity(form.glaze(), form.headroom()))
@@ -72,6 +78,8 @@ pub fn for_lid(form: Form, jar: Piece, lid: Lid, weighing: Weighing) -> Card {
   // The card warns of a lid that shifts by more than twice its play plus 2 mm, and of no other.
   claim result.says("Loose lid")
     == lid.shifts_over(jar.pot, form, 2 * form.lid_style().play_mm.units + 2000)
+
+  claim result.gives_weight(weighing.grams_for(lid.pot))
 
   pot = lid.pot
   var notes: List<Text> = [
