@@ -1,5 +1,6 @@
 // These tests run the real main on a simulated machine.
 import server/scenarios { CommandResult, check_all_or_nothing, read_file, run_command, write_file }
+import ./weighing { ScaleStep }
 
 fn with_studio(text: Str, scene: fn()) {
   scenarios.run(main, autostart: false, files: [("studio.json", text)], scene)
@@ -841,4 +842,21 @@ test "a scale's step that isn't a whole number from 1 to 1,000 is refused" with 
     with_setting(tea_cups(`["Icheon"]`, "[120]"), "\"scale_step_g\": {step}"),
     "line 6: \"scale_step_g\": {reason}",
   )
+}
+
+// Returns the text around each weight's figure.
+fn around_weights(cards: Str) -> List<Text> {
+  cards.split_text("Weigh out ").map(part => Text(part.cut_text(" g of clay.").1 else part))
+}
+
+test "any step changes only the weights, whatever the warnings and verdicts" (
+  step: ScaleStep,
+  waste: studio.Waste,
+) {
+  set_time_limit(120s)
+  plain = studio.read(gangjin_studio([flat_lipped_dish, flared_jar.replace("1500, 4000", "4000")]))
+  stepped = studio.Studio { ..plain, scale_step_g: step, waste_percent: waste }
+  cards = report(plan(stepped), stepped.weighing())
+  expect cards.contains("Thin lip") and cards.contains("Loose lid") and cards.contains(" nest")
+  expect around_weights(cards) == around_weights(report(plan(plain), plain.weighing()))
 }
