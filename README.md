@@ -36,6 +36,7 @@ Start from [examples/studio.json](examples/studio.json). A field with no default
 | `clays`, `forms` | | Lists of what's described below |
 | `tolerance_percent` | 2 | How far a capacity may be from the one that's wanted |
 | `waste_percent` | 20 | Clay that's added to each weight, for slurry and trimmings |
+| `scale_step_g` | 1 | The step that your scale reads in, a whole number of grams from 1 to 1,000. See [Weights](#weights) |
 | `nesting_gap_mm` | 1 | The least gap between glazed bowls, measured sideways |
 
 | In a clay | Default | Meaning |
@@ -58,6 +59,15 @@ Start from [examples/studio.json](examples/studio.json). A field with no default
 | `headroom_mm` | 0 | How far below the bare rim the capacity is measured |
 | `lid` | | Optional, for a jar: `play_mm` on each side of the flange (0.5), the flange's depth `flange_mm` (6), `overhang_mm` past the rim (2), and the dome's `rise_mm` (8) |
 | `nest` | | Optional, for a bowl: asks for more bowls that nest with the listed ones, as below |
+
+## Weights
+With `"scale_step_g": 10`, each piece's and lid's weight goes to the nearest 10 g, and exactly halfway
+goes up. So 154 g becomes 150, and 95 becomes 100.
+
+Rounding down can use up the allowance for waste, but **a card never gives less clay than the piece
+itself has.** Where the nearest step would, you get the step above. A cup that's 114 g of clay, and
+137 g with its waste, gets 200 g in steps of 100. That happens with a step that's coarse for the
+piece, or with little `waste_percent`.
 
 ## Finding bowls that nest
 List the sizes that you know, and say how many more you want. With this in place of its capacities,
@@ -123,8 +133,8 @@ the neck,** as with `"lid": {"flange_mm": 10}`. A set's largest jar needs the lo
 ## What's proved, checked and tested
 **Proved**
 - A length that's worked back to its wet or trimming size shrinks to that length again.
-- What's printed and saved is made from the plan for the studio that was read, with its own waste.
-  Each set in that plan has one piece for each listed or found capacity, all in the set's clay.
+- What's printed and saved is made from the plan for the studio that was read, with its own waste and
+  scale. Each set in that plan has one piece for each listed or found capacity, all in the set's clay.
   Choosing each form's clays for its sets, and laying out the cards and the page, are only tested.
 - Every piece's rib is drawn to a wet mouth and depth in whole millimeters. A lid's rib isn't.
 - Every jar has a lid in its own clay, and nothing else has one. Made to any of its card's three
@@ -152,7 +162,10 @@ the neck,** as with `"lid": {"flange_mm": 10}`. A set's largest jar needs the lo
 - A card has no rows for a belly unless its outline narrows somewhere. That a pot with a belly gets
   them is only tested.
 - A large template is divided into parts that overlap and leave nothing out. Drawing is only tested.
-- A weight is rounded up, by less than a gram. The volume of clay behind it is only tested.
+- The weight on a piece's or a lid's card is a whole number of the scale's steps, and is never less
+  than its own clay with no waste. It's the nearest step to its whole grams with the waste, a half
+  going up, or if that's too little, the lowest step that's enough. Whole grams are rounded up, by
+  less than a gram. The volume of clay behind them is only tested.
 
 **Checked on every run**
 - Each piece's template, shrunk and glazed, holds that piece's capacity within the studio's
@@ -168,6 +181,7 @@ the neck,** as with `"lid": {"flange_mm": 10}`. A set's largest jar needs the lo
 - The two templates of a pot or a lid leave its wall between them, to a tenth of a millimeter on
   usual pots and a few tenths on very flat ones. A flared lip tapers to an edge at the rim.
 - Cards agree with their templates, in whole millimeters, and their weights are enough.
+- The scale's step changes nothing but the weights, in the terminal and on the page.
 - Templates are full size, and their parts have the whole shape.
 - test/measure_page.py measures the saved page with arithmetic of its own: every row of every card,
   every template, and the capacities, weights and lids. test/measure_nesting.py measures pairs of
