@@ -133,39 +133,41 @@ the neck,** as with `"lid": {"flange_mm": 10}`. A set's largest jar needs the lo
 ## What's proved, checked and tested
 **Proved**
 - A length that's worked back to its wet or trimming size shrinks to that length again.
-- What's printed and saved is made from the plan for the studio that was read, with its own waste and
-  scale. Each set in that plan has one piece for each listed or found capacity, all in the set's clay.
-  Choosing each form's clays for its sets, and laying out the cards and the page, are only tested.
-- Every piece's rib is drawn to a wet mouth and depth in whole millimeters. A lid's rib isn't.
-- Every jar has a lid in its own clay, and nothing else has one. Made to any of its card's three
-  figures, the flange leaves room for both glazes and the play at every height that it reaches in
-  that jar, and the cover overhangs the rim and can't fall through the mouth. The lid's trimming
-  template has that flange and that cover. Shrinking the jar's templates to its fired profile, and
-  hollowing the lid, are only tested.
-- A lid's card warns that it's loose exactly when, by the rule above, it shifts more than twice its
-  play plus 2 mm in its own jar. The warning's figure is only tested.
-- A set is called "A nesting set" only if its own bowls, cut into thin slices, keep the studio's
-  gap: above its foot, every slice of each clears every larger bowl, where it stands and on its way
-  in. Sliced bowls are only turned down for a fault that they have. The slices leave out no height,
-  and only the bare foot is let off. Each slice's radius, and the floor's height and the foot's width
-  that decide where a bowl stands, are only tested.
-- Every set of a form with `nest` is called a nesting set, and has no rim higher than was allowed,
-  with each bowl standing where that verdict has it. The verdict errs low, so a real rim may be
-  slightly higher.
-- Such a set has the listed bowls, and as many more on each side as were asked for. Each found one is
-  a whole number of steps, and is the closest that fitted together with those before it, in all of
-  the form's clays. It's sized just as a listed one is. That its card and templates then match those
-  of a form without `nest` is only tested, and so are the "Found to nest" line and the refusals.
-- A piece's card warns of a thin lip exactly when its own trimming template, shrunk to the micron,
-  has one. A lid's card never does. The warning's figure is only tested, and so is the upright foot
-  that stands in for the lowest mark of a very shallow body.
+- The cards and the page are made from the studio that was read, with its own waste and scale. Each
+  set has one piece for each listed or found capacity, all in the set's clay.
+- Every piece's rib has a wet mouth and depth in whole millimeters. A lid's rib needn't.
+- Every jar has a lid in its own clay, and nothing else has one. Whether it's made to the card's wet,
+  trimming or fired figure, the flange leaves room in that jar for both glazes and the play, and the
+  cover overhangs the rim and can't fall through. The lid's trimming template has the card's trimming
+  figures for both. Hollowing the lid is only tested.
+- A card warns of a thin lip or a loose lid exactly when [its rule](#warnings-on-a-card) says to. The
+  figures in the warnings are only tested, and so is the lip of a body under half a wall deep.
+- Bowls are called "A nesting set" only if, above its foot, each keeps your gap from every larger one,
+  where it stands and on its way in. They're only turned down for a fault that they have. This is
+  proved of bowls cut into thin slices, which leave out no height. Measuring the slices, and the floor
+  and foot that decide where a bowl stands, is only tested.
+- Every set of a form with `nest` is called a nesting set, and has no rim higher than you allowed.
+  Each bowl is taken to stand as low as it might, so a real rim may be slightly higher.
+- Such a set has the listed bowls, and as many more on each side as you asked for. Each found bowl is
+  sized just as a listed one is, and is a whole number of steps. It's the closest that fits together
+  with those before it, **of the bowls that the program doesn't refuse to make.** That its card and
+  templates match a listed bowl's is only tested.
 - A card has no rows for a belly unless its outline narrows somewhere. That a pot with a belly gets
   them is only tested.
-- A large template is divided into parts that overlap and leave nothing out. Drawing is only tested.
-- The weight on a piece's or a lid's card is a whole number of the scale's steps, and is never less
-  than its own clay with no waste. It's the nearest step to its whole grams with the waste, a half
-  going up, or if that's too little, the lowest step that's enough. Whole grams are rounded up, by
-  less than a gram. The volume of clay behind them is only tested.
+- A large template's sheet is divided into parts that overlap and leave no gap. That the sheet holds
+  the whole template is only tested.
+- The weight on a card is a whole number of the scale's steps, and is never less than the piece's or
+  lid's own clay. It's the nearest step to the weight with waste, a half going up, or if that's too
+  little, the lowest step that's enough. Working out those two weights, from the templates and your
+  density and waste, is only tested, apart from rounding each up to a gram.
+
+The proofs leave out these jobs, which are only tested:
+- Reading your file, and giving each set the clay that its form names.
+- Drawing a pot from its outline, and shrinking a whole template by the right figures for width and
+  height. The rules on lids, lips and nesting are proved of the fired shapes that this gives.
+- Deciding that a piece or a lid can't be made, and saying why.
+- The lengths on a card, apart from a lid's flange and cover.
+- Laying out the cards and the page, with the "Found to nest" line, and drawing the templates.
 
 **Checked on every run**
 - Each piece's template, shrunk and glazed, holds that piece's capacity within the studio's
@@ -175,12 +177,14 @@ the neck,** as with `"lid": {"flange_mm": 10}`. A set's largest jar needs the lo
   refused. It's proved that no lid misses this check. Its bore has to be at least 1 mm wide, too.
 
 **Only tested**
-- Usual pots and lids aren't refused, and a pot that's refused is given a true reason.
+- Usual pots and lids aren't refused, and a pot that's refused is given a true reason. That fails for
+  some stems and pointed bases: see [REVIEWS.md](REVIEWS.md).
 - Lids are snug in an upright neck. They're looser in a mouth that flares.
 - Pots keep their proportions, to a millimeter of depth. On a flat dish that's several percent.
 - The two templates of a pot or a lid leave its wall between them, to a tenth of a millimeter on
   usual pots and a few tenths on very flat ones. A flared lip tapers to an edge at the rim.
-- Cards agree with their templates, in whole millimeters, and their weights are enough.
+- Cards agree with their templates, in whole millimeters, and their weights are enough. But "Belly,
+  outside" is wrong where the rim or the base is wider than the belly: see [REVIEWS.md](REVIEWS.md).
 - The scale's step changes nothing but the weights, in the terminal and on the page.
 - Templates are full size, and their parts have the whole shape.
 - test/measure_page.py measures the saved page with arithmetic of its own: every row of every card,
