@@ -860,3 +860,90 @@ test "any step changes only the weights, whatever the warnings and verdicts" (
   expect cards.contains("Thin lip") and cards.contains("Loose lid") and cards.contains(" nest")
   expect around_weights(cards) == around_weights(report(plan(plain), plain.weighing()))
 }
+
+// Checks all that's printed for one form, and that the page has each of those rows too.
+fn check_cards(form: Str, cards: Str) {
+  with_studio(gangjin_studio([form]), () => {
+    expect run_command("studio.json --out page.html") == CommandResult { stdout: cards }
+    for line in cards.lines() {
+      words = line.words().list()
+      if words.size < 4 or words[words.size - 1].to_int() is none { continue }
+      (label, figures) = (words[..words.size - 3].join(" "), words[words.size - 3..])
+      expect is_on_page("<tr><td>{label}</td><td>{figures.join("</td><td>")}</td></tr>")
+    }
+  })
+}
+
+const wide_rimmed_jar = `
+  {"name": "Jar", "kind": "jar", "clays": ["Gangjin"], "capacities_ml": [1000],
+   "outline": [{"height": 0, "diameter": 70}, {"height": 50, "diameter": 140},
+               {"height": 95, "diameter": 90}, {"height": 105, "diameter": 90},
+               {"height": 116, "diameter": 148}],
+   "lines": "straight", "wall_mm": 5, "glaze_mm": 0.8, "lid": {"flange_mm": 20}}
+  `
+
+const wide_rimmed_jar_cards = """
+  == Jar in Gangjin ==
+
+  No. 1: Jar, 1000 ml, in Gangjin
+    Weigh out 1051 g of clay.
+    Fired and glazed, it holds 1000 ml to the brim.
+    Millimeters           Wet  Trimming  Fired
+    Gauge: mouth, inside  150       143    129
+    Gauge: depth, inside  138       131    119
+    Belly, inside         159       151    137
+    Belly, outside        173       164    149
+    Rim, outside          183       174    157
+    Whole height          144       137    124
+    Wall                    6         6      5
+    Floor                   6         6      5
+    Base, outside          86        82     74
+
+  Lid for No. 1: Jar, 1000 ml, in Gangjin
+    Weigh out 688 g of clay.
+    Throw it upside down, and dry it with its jar.
+    Millimeters           Wet  Trimming  Fired
+    Flange, at most        94        89     81
+    Cover, at least       188       178    162
+    Flange, depth          23        22     20
+    Whole height           38        36     33
+    Wall                    6         6      5
+    Gauge: mouth, inside   82        78     71
+    Gauge: depth, inside   33        31     28
+
+  """
+
+test "a rim that's wider than the belly isn't given as the belly" with scenarios {
+  check_cards(wide_rimmed_jar, wide_rimmed_jar_cards)
+}
+
+const pedestal_cup = `
+  {"name": "Pedestal cup", "kind": "cup", "clays": ["Gangjin"], "capacities_ml": [150],
+   "outline": [{"height": 0, "diameter": 100}, {"height": 10, "diameter": 30},
+               {"height": 30, "diameter": 30}, {"height": 55, "diameter": 80},
+               {"height": 90, "diameter": 70}],
+   "wall_mm": 4, "glaze_mm": 0.8, "floor_mm": 38}
+  `
+
+const pedestal_cup_card = """
+  == Pedestal cup in Gangjin ==
+
+  No. 1: Pedestal cup, 150 ml, in Gangjin
+    Weigh out 314 g of clay.
+    Fired and glazed, it holds 150 ml to the brim.
+    Millimeters           Wet  Trimming  Fired
+    Gauge: mouth, inside   71        67     61
+    Gauge: depth, inside   59        56     51
+    Belly, inside          83        79     71
+    Belly, outside         92        88     79
+    Rim, outside           80        76     69
+    Whole height          103        98     89
+    Wall                    5         4      4
+    Floor                  44        42     38
+    Base, outside         116       111    100
+
+  """
+
+test "a pedestal that's wider than the belly isn't given as the belly" with scenarios {
+  check_cards(pedestal_cup, pedestal_cup_card)
+}
