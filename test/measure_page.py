@@ -129,6 +129,16 @@ def widest(edge):
     return 2 * max(radius for radius, _ in edge)
 
 
+def belly_of(form, inside, outside):
+    """Returns the widest that a fired outside gets within a wall's thickness of the inside's widest."""
+    floor, surface = outside[-1][1] - inside[-1][1], Glazed(outside, 0, 1)
+    middles = [floor + height for radius, height in inside if 2 * radius == widest(inside)]
+    low_and_high = [(middle - form["wall_mm"], middle + form["wall_mm"]) for middle in middles]
+    radii = [surface.bare_radius(end) for ends in low_and_high for end in ends]
+    radii += [radius for radius, height in outside if any(low <= height <= high for low, high in low_and_high)]
+    return 2 * max(radii)
+
+
 def at_each_stage(clay, rib, trimmed):
     """Yields the inside, the outside, and what a fired width and a fired height of 1 measure."""
     for stage in STAGES:
@@ -144,10 +154,10 @@ def check_rows(rows, measured):
         assert all(abs(a - b) <= 0.503 for a, b in zip(figures, lengths)), f"{label}: {figures}, {lengths}"
 
 
-def piece_lengths(form, has_belly, has_foot_ring, inside, outside, across, up):
+def piece_lengths(form, belly, has_foot_ring, inside, outside, across, up):
     lengths = {"Gauge: mouth, inside": 2 * inside[-1][0], "Gauge: depth, inside": inside[-1][1]}
-    if has_belly:
-        lengths |= {"Belly, inside": widest(inside), "Belly, outside": widest(outside)}
+    if belly:
+        lengths |= {"Belly, inside": widest(inside), "Belly, outside": belly * across}
 
     # An outside template starts with its upright foot, even if that has no height.
     (base, _), (top_of_foot, foot) = outside[:2]
@@ -201,9 +211,18 @@ def check_weight(studio, card, rib, trimmed, clay):
     checked["weights kept from falling short"] += card.grams - grams > step / 2 + 1.1
 
 
-def check_piece(studio, form, clay, wanted, card, rib, trimmed):
+def check_piece_rows(form, clay, card, rib, trimmed):
     stages = list(at_each_stage(clay, rib, trimmed))
-    fired_inside, fired_outside, *_ = stages[-1]
+    inside, outside, *_ = stages[-1]
+    diameters = [mark["diameter"] for mark in form["outline"]]
+    has_belly = diameters != sorted(diameters) and widest(rib) - 2 * rib[-1][0] > 0.499
+    belly = belly_of(form, inside, outside) if has_belly else None
+    has_foot_ring = outside[0][0] - form["wall_mm"] >= 0.25
+    check_rows(card.rows, [piece_lengths(form, belly, has_foot_ring, *stage) for stage in stages])
+
+
+def check_piece(studio, form, clay, wanted, card, rib, trimmed):
+    *_, (fired_inside, fired_outside, _, _) = at_each_stage(clay, rib, trimmed)
 
     # A studio that asks for less than 0.1% is measured more finely, and held to it.
     tolerance = min(studio.get("tolerance_percent", 2) / 100, 0.001)
@@ -215,10 +234,7 @@ def check_piece(studio, form, clay, wanted, card, rib, trimmed):
 
     assert abs(card.rows["Gauge: mouth, inside"][0] - 2 * rib[-1][0]) < 1e-6
     assert abs(card.rows["Gauge: depth, inside"][0] - rib[-1][1]) < 1e-6
-    diameters = [mark["diameter"] for mark in form["outline"]]
-    has_belly = diameters != sorted(diameters) and widest(rib) - 2 * rib[-1][0] > 0.499
-    has_foot_ring = fired_outside[0][0] - form["wall_mm"] >= 0.25
-    check_rows(card.rows, [piece_lengths(form, has_belly, has_foot_ring, *stage) for stage in stages])
+    check_piece_rows(form, clay, card, rib, trimmed)
     check_wall(form, fired_inside, fired_outside)
     check_weight(studio, card, rib, trimmed, clay)
     checked["pieces"] += 1

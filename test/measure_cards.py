@@ -1,0 +1,51 @@
+#!/usr/bin/env python3
+"""Checks every row of a card against its own templates, for outlines that go in and out at will.
+
+The pots are drawn from a fixed seed, and any of their marks may be the widest or the narrowest.
+"""
+import collections
+import itertools
+import random
+
+from measure_page import check_piece_rows, print_page, read_cards, read_templates, resized, widest
+
+checked = collections.Counter()
+
+
+def check_form(form, clay):
+    page, printed = print_page({"clays": [clay], "forms": [form]})
+    templates, card = read_templates(page), read_cards(page, printed)["No. 1"]
+    check_piece_rows(form, clay, card, templates["No. 1, wet inside"], templates["No. 1, trimming"])
+
+    outside = resized(templates["No. 1, trimming"], clay, "trimming", "fired")
+    fired = {label: figures[2] for label, figures in card.rows.items()}
+    if "Belly, outside" in fired:
+        checked["belly is widest"] += fired["Belly, outside"] > widest(outside) - 1
+        checked["rim is wider"] += fired["Belly, outside"] < 2 * outside[-1][0] - 1
+        checked["base is wider"] += fired["Belly, outside"] < 2 * outside[0][0] - 1
+
+
+def drawn_clay(draw):
+    across, up = ({"trimming_percent": draw.randint(2, 8), "fired_percent": draw.randint(8, 22)} for _ in range(2))
+    return {"name": "Clay", "shrinkage": across, "height_shrinkage": up}
+
+
+def drawn_form(draw):
+    rises = [draw.choice([2, 5, 12, 30]) for _ in range(draw.randint(1, 3))] + [50, draw.choice([2, 5, 30])]
+    outline = [{"height": height, "diameter": draw.randint(50, 160)} for height in [0, *itertools.accumulate(rises)]]
+    form = {"name": "Drawn", "kind": "cup", "clays": ["Clay"], "capacities_ml": [draw.randint(300, 1500)]}
+    form |= {"outline": outline, "lines": draw.choice(["smooth", "straight"]), "glaze_mm": 0.8}
+    form |= {"wall_mm": draw.randint(20, 70) / 10, "floor_mm": draw.choice([4, 12, 30])}
+    return form | {"foot_mm": draw.choice([0, 0.4, 5, 15])}
+
+
+draw = random.Random(1)
+for _ in range(400):
+    form, clay = drawn_form(draw), drawn_clay(draw)
+    try:
+        check_form(form, clay)
+    except AssertionError as failure:
+        raise AssertionError(f"{form} in {clay}") from failure
+
+assert all(checked[case] >= 10 for case in ["belly is widest", "rim is wider", "base is wider"]), checked
+print(dict(checked))
