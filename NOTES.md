@@ -13,7 +13,8 @@
 2. Bowls are called a nesting set only if they clear each other at every height, glaze included,
    both where they stand and on the way in.
 3. Each lid fits its own jar: it goes in without jamming, and it can't fall through or slide off.
-4. Every length on a card is a whole number of millimeters, and agrees with the template.
+4. Every length on a card is a whole number of millimeters, and agrees with the template. A card's
+   belly is its template's belly.
 5. Templates print at full size, however large the pot is.
 6. The weight on a card is enough clay to make the piece.
 7. A piece's card warns of a thin lip exactly when its own trimming template has one, by the rule in
@@ -44,6 +45,9 @@
 - If no mark of an outline is narrower than the one before it, its pieces' cards have no belly rows.
   Any other piece has both if, to the nearest millimeter, its wet inside is wider somewhere than its
   mouth.
+- "Belly, outside" is the widest that the fired outside gets within a wall's thickness above or below
+  the height where the inside is widest, worked back to each stage. If the inside is equally wide at
+  several heights, they all count.
 - Lengths on a card go to the nearest millimeter, each by itself, so they may not add up. A lid's
   flange is rounded down and its cover up, at each stage.
 - A weight is for the trimmed shape at its wet size, with a solid foot, plus the waste. It's rounded up

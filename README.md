@@ -183,13 +183,14 @@ The proofs leave out these jobs, which are only tested:
 - Pots keep their proportions, to a millimeter of depth. On a flat dish that's several percent.
 - The two templates of a pot or a lid leave its wall between them, to a tenth of a millimeter on
   usual pots and a few tenths on very flat ones. A flared lip tapers to an edge at the rim.
-- Cards agree with their templates, in whole millimeters, and their weights are enough. But "Belly,
-  outside" is wrong where the rim or the base is wider than the belly: see [REVIEWS.md](REVIEWS.md).
+- Cards agree with their templates, in whole millimeters, and their weights are enough. "Belly,
+  outside" is the belly's own width, even where the rim or the base is wider.
 - The scale's step changes nothing but the weights, in the terminal and on the page.
 - Templates are full size, and their parts have the whole shape.
 - test/measure_page.py measures the saved page with arithmetic of its own: every row of every card,
   every template, and the capacities, weights and lids. test/measure_nesting.py measures pairs of
   bowls there, on either side of where they start to nest, for seven outlines, with and without feet.
+  test/measure_cards.py measures every row for drawn outlines that go in and out at will.
   test/measure_warnings.py measures drawn rims and lids there, and checks each warning and its figure.
   test/measure_sets.py finds drawn sets by listing capacities run after run, measures their rims
   there, and checks that `nest` gives the same cards and page, or is refused where that fails.

@@ -146,7 +146,7 @@ fn belly_rows(form: Form, pot: Pot) -> List<Row> {
   if nearest_mm(2 * pot.rib.widest_radius()) == nearest_mm(2 * pot.rib.rim_radius()) { return [] }
   [
     row("Belly, inside", stage => 2 * pot.inside(stage).widest_radius()),
-    row("Belly, outside", stage => 2 * pot.outside(stage).widest_radius()),
+    row("Belly, outside", stage => 2 * pot.belly_radius(form.wall(), stage)),
   ]
 }
 

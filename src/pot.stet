@@ -14,6 +14,22 @@ pub fn Pot.inside(self, stage: Stage) -> Profile { @rib.resized(@clay, :wet, sta
 
 pub fn Pot.outside(self, stage: Stage) -> Profile { @trimmed.resized(@clay, :trimming, stage) }
 
+// Returns the widest radius of the outside within a fired wall's thickness above or below where the
+// inside is widest. The rim or the base may be wider still.
+pub fn Pot.belly_radius(self, wall: Microns, stage: Stage) -> Microns {
+  (inside, outside) = (@inside(:fired), @outside(:fired))
+  (floor, widest) = (outside.height() - inside.height(), @rib.widest_radius())
+  var fired = 0
+  for at, point in @rib.points {
+    if point.radius < widest { continue }
+    fired = max(fired, outside.widest_near(floor + inside.points[at].height, wall))
+  }
+
+  // Going by the template rounds it as the rest of the outside is rounded.
+  across = @clay.across()
+  across.resize(across.resize(fired, :fired, :trimming), :trimming, stage)
+}
+
 // Returns the microliters that the pot holds once it's fired and glazed, when it's filled to
 // `headroom` below its rim. Returns 0 if the glaze would fill or close it.
 pub fn Pot.capacity(self, glaze: Microns, headroom: Microns) -> Int {

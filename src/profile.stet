@@ -35,6 +35,19 @@ pub fn Profile.widest_radius(self) -> Microns {
   @points.map(point => point.radius).max() else panic("a profile has points")
 }
 
+// Returns the widest radius that's within a distance above or below one of the surface's heights.
+pub fn Profile.widest_near(self, height: Microns, distance: Microns) -> Microns {
+  require 0 <= height <= @height(), distance >= 0
+
+  (low, high) = (max(height - distance, 0), min(height + distance, @height()))
+  var widest = max(@coat_radius(low, 0, :outward), @coat_radius(high, 0, :outward))
+  for point in @points {
+    if low <= point.height <= high { widest = max(widest, point.radius) }
+  }
+
+  widest
+}
+
 // Returns false if the surface meets or crosses its own axis.
 pub fn Profile.is_open(self) -> Bool { @points.all(point => point.radius > 0) }
 

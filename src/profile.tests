@@ -35,6 +35,14 @@ test "a coat wraps around a rim and under a ledge" {
   expect stepped.coat_radius(4000, 5000, :outward) == 25_000
 }
 
+test "the widest near a height may be at a corner, or at either end of the reach" {
+  vase = drawn([(60, 0), (20, 10), (40, 30), (30, 40), (70, 50)])
+  expect vase.widest_near(28_000, 5000) == 40_000
+  expect vase.widest_near(10_000, 5000) == 40_000
+  expect vase.widest_near(40_000, 5000) == 50_000
+  expect vase.widest_near(2000, 5000) == 60_000 and vase.widest_near(48_000, 5000) == 70_000
+}
+
 test "a hollow leaves the wall and the floor" {
   inside = drawn([(50, 0), (50, 100)]).hollow(4000, 6000) else panic("it's wide enough")
   expect inside.height() == 94_000 and inside.points.all(point => point.radius == 46_000)
