@@ -947,3 +947,35 @@ const pedestal_cup_card = """
 test "a pedestal that's wider than the belly isn't given as the belly" with scenarios {
   check_cards(pedestal_cup, pedestal_cup_card)
 }
+
+const pedestal_bowl = `
+  {"name": "Pedestal bowl", "kind": "bowl", "clays": ["Gangjin"], "capacities_ml": [400],
+   "outline": [{"height": 0, "diameter": 90}, {"height": 5, "diameter": 36},
+               {"height": 20, "diameter": 36}, {"height": 45, "diameter": 120},
+               {"height": 70, "diameter": 150}],
+   "lines": "straight", "wall_mm": 4, "glaze_mm": 0.8, "floor_mm": 25, "foot_mm": 5}
+  `
+
+const pedestal_bowl_card = """
+  == Pedestal bowl in Gangjin ==
+
+  No. 1: Pedestal bowl, 400 ml, in Gangjin
+    Weigh out 600 g of clay.
+    Fired and glazed, it holds 400 ml to the brim.
+    Millimeters           Wet  Trimming  Fired
+    Gauge: mouth, inside  166       158    143
+    Gauge: depth, inside   54        51     46
+    Rim, outside          177       168    152
+    Whole height           89        84     76
+    Wall                    5         4      4
+    Floor                  29        28     25
+    Floor and foot         35        33     30
+    Foot, height            6         6      5
+    Foot, outside         108       102     92
+    Foot, inside           57        54     49
+
+  """
+
+test "hollowing a foot by its card doesn't cut it off a pedestal" with scenarios {
+  check_cards(pedestal_bowl, pedestal_bowl_card)
+}
