@@ -7,7 +7,7 @@ import collections
 import itertools
 import random
 
-from measure_page import check_piece_rows, print_page, read_cards, read_templates, resized, widest
+from measure_page import check_piece_rows, clay_around, print_page, read_cards, read_templates, resized, widest
 
 checked = collections.Counter()
 
@@ -23,6 +23,12 @@ def check_form(form, clay):
         checked["belly is widest"] += fired["Belly, outside"] > widest(outside) - 1
         checked["rim is wider"] += fired["Belly, outside"] < 2 * outside[-1][0] - 1
         checked["base is wider"] += fired["Belly, outside"] < 2 * outside[0][0] - 1
+    if "Foot, inside" in fired:
+        # The card's diameter is rounded by up to half a millimeter.
+        left = clay_around(outside, fired["Foot, inside"] / 2 - 0.252, form["foot_mm"])
+        assert left >= form["wall_mm"] - 0.1, f"the foot hangs by {left} mm of clay"
+        is_narrowed = fired["Foot, inside"] < 2 * (outside[0][0] - form["wall_mm"]) - 1
+        checked["narrowed hollow" if is_narrowed else "plain ring"] += 1
 
 
 def drawn_clay(draw):
@@ -47,5 +53,6 @@ for _ in range(400):
     except AssertionError as failure:
         raise AssertionError(f"{form} in {clay}") from failure
 
-assert all(checked[case] >= 10 for case in ["belly is widest", "rim is wider", "base is wider"]), checked
+cases = ["belly is widest", "rim is wider", "base is wider", "narrowed hollow", "plain ring"]
+assert all(checked[case] >= 10 for case in cases), checked
 print(dict(checked))

@@ -139,6 +139,38 @@ def belly_of(form, inside, outside):
     return 2 * max(radii)
 
 
+def distance_to(edge, radius, height):
+    distances = []
+    for (u, v), (x, y) in zip(edge, edge[1:]):
+        along = ((radius - u) * (x - u) + (height - v) * (y - v)) / ((x - u) ** 2 + (y - v) ** 2 or 1)
+        along = min(max(along, 0), 1)
+        distances.append(math.hypot(u + along * (x - u) - radius, v + along * (y - v) - height))
+    return min(distances)
+
+
+def last_where(is_true, low, high):
+    """Finds by bisection where something stops being true. Returns `low` if it never is."""
+    while abs(high - low) > 1e-6:
+        middle = (low + high) / 2
+        low, high = (middle, high) if is_true(middle) else (low, middle)
+    return low
+
+
+def clay_around(outside, radius, depth):
+    """Returns the least clay, in any direction, between the outside and an upright hollow in its foot."""
+    over_roof = [abs(height - depth) for at, height in outside if at <= radius]
+    return min([distance_to(outside, radius, depth), *over_roof])
+
+
+def foot_hollow_of(form, outside):
+    """Returns the diameter of the hollow in a fired foot, or None if it's solid."""
+    (base, _), wall, depth = outside[0], form["wall_mm"], form.get("foot_mm", 0)
+    radius = base - wall
+    if clay_around(outside, radius, depth) < wall - 0.1:
+        radius = last_where(lambda tried: clay_around(outside, tried, depth) >= wall, 0, radius)
+    return 2 * radius if radius >= 0.25 else None
+
+
 def at_each_stage(clay, rib, trimmed):
     """Yields the inside, the outside, and what a fired width and a fired height of 1 measure."""
     for stage in STAGES:
@@ -154,7 +186,7 @@ def check_rows(rows, measured):
         assert all(abs(a - b) <= 0.503 for a, b in zip(figures, lengths)), f"{label}: {figures}, {lengths}"
 
 
-def piece_lengths(form, belly, has_foot_ring, inside, outside, across, up):
+def piece_lengths(form, belly, foot_hollow, inside, outside, across, up):
     lengths = {"Gauge: mouth, inside": 2 * inside[-1][0], "Gauge: depth, inside": inside[-1][1]}
     if belly:
         lengths |= {"Belly, inside": widest(inside), "Belly, outside": belly * across}
@@ -170,7 +202,7 @@ def piece_lengths(form, belly, has_foot_ring, inside, outside, across, up):
         return lengths | {"Base, outside": 2 * base}
 
     lengths |= {"Floor and foot": below, "Foot, height": foot, "Foot, outside": 2 * base}
-    return lengths | ({"Foot, inside": 2 * (base - wall)} if has_foot_ring else {})
+    return lengths | ({"Foot, inside": foot_hollow * across} if foot_hollow else {})
 
 
 def lid_lengths(inside, outside, _across, _up):
@@ -217,8 +249,8 @@ def check_piece_rows(form, clay, card, rib, trimmed):
     diameters = [mark["diameter"] for mark in form["outline"]]
     has_belly = diameters != sorted(diameters) and widest(rib) - 2 * rib[-1][0] > 0.499
     belly = belly_of(form, inside, outside) if has_belly else None
-    has_foot_ring = outside[0][0] - form["wall_mm"] >= 0.25
-    check_rows(card.rows, [piece_lengths(form, belly, has_foot_ring, *stage) for stage in stages])
+    foot_hollow = foot_hollow_of(form, outside)
+    check_rows(card.rows, [piece_lengths(form, belly, foot_hollow, *stage) for stage in stages])
 
 
 def check_piece(studio, form, clay, wanted, card, rib, trimmed):
