@@ -14,7 +14,7 @@
    both where they stand and on the way in.
 3. Each lid fits its own jar: it goes in without jamming, and it can't fall through or slide off.
 4. Every length on a card is a whole number of millimeters, and agrees with the template. A card's
-   belly is its template's belly.
+   belly is its template's belly, and a foot that's hollowed by its card keeps its wall.
 5. Templates print at full size, however large the pot is.
 6. The weight on a card is enough clay to make the piece.
 7. A piece's card warns of a thin lip exactly when its own trimming template has one, by the rule in
@@ -54,7 +54,10 @@
   to a gram, and then to the nearest step of the scale, with a half going up. If that's less than the
   same shape weighs with no waste, it's the step above instead, and the card doesn't remark on it.
 - `scale_step_g` is written without a point, as the counts in `nest` are, so `10.0` is refused.
-- A foot ring is as thick as the wall. A foot that's too narrow for that is left solid.
+- A foot's hollow is upright, and as deep as the foot is high. Its ring is as thick as the wall if
+  that leaves at least the wall less 0.1 mm of fired clay to the outside, in every direction.
+  Otherwise it's the widest hollow that leaves a whole wall. With no room for one, the foot is solid.
+  Its figures then go to the nearest millimeter, like the card's others.
 - A nested bowl stands on its bare foot ring in the next larger one. Everything above the foot has
   to clear by the nesting gap, which is measured sideways. The glaze on top of a rim counts here.
 - If a bowl has no foot, or one that's lower than its glaze is thick, its glaze is taken to be wiped

@@ -185,6 +185,8 @@ The proofs leave out these jobs, which are only tested:
   usual pots and a few tenths on very flat ones. A flared lip tapers to an edge at the rim.
 - Cards agree with their templates, in whole millimeters, and their weights are enough. "Belly,
   outside" is the belly's own width, even where the rim or the base is wider.
+- "Foot, inside" leaves a wall of clay in every direction, to 0.1 mm before the card's rounding. So
+  it's narrower under a pedestal, and a card has no such row if the foot has to stay solid.
 - The scale's step changes nothing but the weights, in the terminal and on the page.
 - Templates are full size, and their parts have the whole shape.
 - test/measure_page.py measures the saved page with arithmetic of its own: every row of every card,

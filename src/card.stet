@@ -174,8 +174,8 @@ fn foot_rows(form: Form, pot: Pot) -> List<Row> {
     row("Foot, outside", stage => 2 * pot.outside(stage).base_radius()),
   ]
 
-  // The foot ring is as thick as the wall. A foot that's too narrow for that is left solid.
-  hollow = 2 * (pot.outside(:fired).base_radius() - form.wall())
+  // A foot that has no room for a hollow is left solid.
+  hollow = 2 * pot.foot_hollow(form.foot(), form.wall())
   if nearest_mm(hollow) > 0 { rows.push(across_row("Foot, inside", pot.clay, hollow)) }
   rows
 }

@@ -30,6 +30,20 @@ pub fn Pot.belly_radius(self, wall: Microns, stage: Stage) -> Microns {
   across.resize(across.resize(fired, :fired, :trimming), :trimming, stage)
 }
 
+// A foot ring that's as thick as the wall may leave this much less clay above it.
+const foot_wall_allowance: Microns = 100
+
+// Returns the fired radius of the upright hollow in a foot of this height, which is 0 or less if
+// there's no room for one.
+pub fn Pot.foot_hollow(self, foot: Microns, wall: Microns) -> Microns {
+  outside = @outside(:fired)
+  ring = outside.base_radius() - wall
+
+  // The foot is upright, so the hollow comes closest to the outside at its top.
+  keeps_wall = ring <= outside.coat_radius(foot, wall - foot_wall_allowance, :inward)
+  if keeps_wall { ring } else { outside.coat_radius(foot, wall, :inward) }
+}
+
 // Returns the microliters that the pot holds once it's fired and glazed, when it's filled to
 // `headroom` below its rim. Returns 0 if the glaze would fill or close it.
 pub fn Pot.capacity(self, glaze: Microns, headroom: Microns) -> Int {
