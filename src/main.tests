@@ -979,3 +979,73 @@ const pedestal_bowl_card = """
 test "hollowing a foot by its card doesn't cut it off a pedestal" with scenarios {
   check_cards(pedestal_bowl, pedestal_bowl_card)
 }
+
+const stem_cup = `
+  {"name": "Stem cup", "kind": "cup", "clays": ["Gangjin"], "capacities_ml": [100],
+   "outline": [{"height": 0, "diameter": 50}, {"height": 6, "diameter": 8},
+               {"height": 35, "diameter": 8}, {"height": 50, "diameter": 60},
+               {"height": 85, "diameter": 90}],
+   "lines": "straight", "wall_mm": 5, "glaze_mm": 0.8, "floor_mm": 45}
+  `
+
+const stem_cup_card = """
+  == Stem cup in Gangjin ==
+
+  No. 1: Stem cup, 100 ml, in Gangjin
+    Weigh out 210 g of clay.
+    Fired and glazed, it holds 100 ml to the brim.
+    Millimeters           Wet  Trimming  Fired
+    Gauge: mouth, inside   89        85     77
+    Gauge: depth, inside   44        42     38
+    Rim, outside          102        97     87
+    Whole height           96        92     83
+    Wall                    6         6      5
+    Floor                  52        50     45
+    Base, outside          57        54     49
+
+  """
+
+test "a cup is made on a thin stem if its floor is above the stem" with scenarios {
+  check_cards(stem_cup, stem_cup_card)
+}
+
+const pointed_cup = `
+  {"name": "Pointed cup", "kind": "cup", "clays": ["Gangjin"], "capacities_ml": [100],
+   "outline": [{"height": 0, "diameter": 1}, {"height": 15, "diameter": 4},
+               {"height": 30, "diameter": 53}, {"height": 80, "diameter": 80}],
+   "lines": "straight", "wall_mm": 5, "glaze_mm": 0.8, "floor_mm": 38}
+  `
+
+const pointed_cup_card = """
+  == Pointed cup in Gangjin ==
+
+  No. 1: Pointed cup, 100 ml, in Gangjin
+    Weigh out 263 g of clay.
+    Fired and glazed, it holds 100 ml to the brim.
+    Millimeters           Wet  Trimming  Fired
+    Gauge: mouth, inside   79        75     68
+    Gauge: depth, inside   48        46     41
+    Rim, outside           91        86     78
+    Whole height           92        88     79
+    Wall                    6         6      5
+    Floor                  44        42     38
+    Base, outside           2         2      2
+
+  """
+
+test "a cup is made on a point if its floor is above the point" with scenarios {
+  check_cards(pointed_cup, pointed_cup_card)
+}
+
+const closed_reason =
+  "the wall and glaze close this form at its base or neck: widen it there, or thicken the floor"
+
+const pointed_cone = `
+  {"name": "Cone", "kind": "cup", "clays": ["Gangjin"], "capacities_ml": [100],
+   "outline": [{"height": 0, "diameter": 1}, {"height": 50, "diameter": 70}],
+   "lines": "straight", "wall_mm": 4, "glaze_mm": 0.8, "foot_mm": 5}
+  `
+
+test "a cone that needs a thicker floor isn't told of a larger one that's open" with scenarios {
+  check_refused(gangjin_studio([pointed_cone]), "Cone, 100 ml, in Gangjin: {closed_reason}")
+}
