@@ -1,5 +1,7 @@
 import math { pi }
-import ./ruler { thinnest_wall }
+import ./form { Thickness }
+import ./outline { Lines }
+import ./ruler { distance_to, thinnest_wall }
 import ./samples { Shape, clay_losing, form_of, plain_clay }
 
 test "a beaker that comes out even is drawn exactly" {
@@ -96,5 +98,52 @@ test "any usual pot is made, holds its capacity, and keeps its shape and wall" (
     height = min(point.height + 8000, outside.height())
     expect point.radius >= outside.coat_radius(height, 4100, :inward)
     expect point.radius <= outside.coat_radius(height, 3900, :inward)
+  }
+}
+
+// Adds up thin discs inside a body's wall and glaze, wherever there's room for one.
+fn room_in(form: Form, body: Profile) -> Capacity {
+  var cubic_microns = 0.0
+  for height in form.floor() + form.glaze() + 25..body.height() by 50 {
+    radius = max(body.coat_radius(height, form.wall() + form.glaze(), :inward), 0)
+    cubic_microns += pi * F64(radius).powi(2) * 50.0
+  }
+
+  Capacity.units(to_microns(cubic_microns / 1e9))
+}
+
+// Returns how near a body comes to its own axis, as seen from any height above a level.
+fn nearest_to_axis(body: Profile, level: Microns) -> F64 {
+  var nearest = F64.infinity()
+  for height in level..body.height() by 50 { nearest = min(nearest, distance_to(body, 0, height)) }
+  nearest
+}
+
+// This picks the size first, and asks for what that size holds.
+test "a stem or a point is made if it's open at the size that's wanted, and else told it's closed" (
+  base: u8,
+  stem: u8,
+  flare: u8,
+  lines: Lines,
+  floor: u8,
+  step: u8,
+) {
+  set_time_limit(120s)
+  marks = [(0, 1 + Int(base) % 60), (6, 1 + Int(stem) % 12), (35, 1 + Int(stem) % 12)]
+  form = Form {
+    ..form_of(marks[..] + [(36 + Int(flare) % 20, 60), (100, 100)]),
+    lines,
+    floor_mm: Thickness.units(55_000 - Int(floor) * 150),
+  }
+
+  scale = 85_000 + Int(step) * 200
+  body = Curve.through(form.outline, lines).profile(scale, scale)
+  wanted = room_in(form, body)
+  if nearest_to_axis(body, form.floor()) > F64(form.wall() + form.glaze()) {
+    pot = size(form, plain_clay, wanted, 200)
+    expect (pot.outside(:fired).height() - form.foot() - scale).abs() < 1000
+    expect thinnest_wall(pot).is_near(4000.0, 100.0)
+  } else if nearest_to_axis(body, form.floor()) < F64(form.wall() - 100) {
+    expect size(form, plain_clay, wanted, 200) fails :closed
   }
 }
