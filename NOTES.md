@@ -27,6 +27,7 @@
 12. Every weight on a card is a whole number of the scale's steps.
 13. The scale's step changes nothing but the weights. The same pieces are made, with the same lengths,
     capacities, warnings, verdicts and templates.
+14. A pot is refused only for a reason that's true at the size that I asked for.
 
 ## Other rules
 - An outline is the outside of the fired clay, under the glaze and above the foot. The inside follows
@@ -36,10 +37,12 @@
   unless the studio's file gives another.
 - The wet gauge is rounded first. The pot's width, and a lean of up to 1 mm in its wall, make up for
   that, so the capacity is all but exact. The depth is rounded up if no width would make up for
-  rounding it down. So a flat dish's width gives way to a whole-millimeter depth.
+  rounding it down, and down if rounding it up would lift a stem through the floor. So a flat dish's
+  width gives way to a whole-millimeter depth. A refusal's "closest pot" is the closest with that gauge.
 - A pot is hollow from its floor to its rim. If the wall and glaze close a pointed base, a stem or a
-  neck at the size that's wanted, the pot is refused. The floor is always as thick as the file says,
-  so a pointed base or a stem stays refused until the master thickens it.
+  neck at the size that's wanted, the pot is refused as closed, even if a larger one within the
+  tolerance would be open. The floor is always as thick as the file says, so a pointed base or a stem
+  stays refused until the master thickens it.
 - A rim is cut level at the outline's top mark, so a flared wall tapers to an edge there. It isn't
   built up, since a feather edge is sometimes wanted.
 - If no mark of an outline is narrower than the one before it, its pieces' cards have no belly rows.

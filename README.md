@@ -177,8 +177,8 @@ The proofs leave out these jobs, which are only tested:
   refused. It's proved that no lid misses this check. Its bore has to be at least 1 mm wide, too.
 
 **Only tested**
-- Usual pots and lids aren't refused, and a pot that's refused is given a true reason. That fails for
-  some stems and pointed bases: see [REVIEWS.md](REVIEWS.md).
+- Usual pots and lids aren't refused, nor are stems and points under a floor that's thick enough. A
+  pot that's refused is given a reason that's true at the size that you asked for.
 - Lids are snug in an upright neck. They're looser in a mouth that flares.
 - Pots keep their proportions, to a millimeter of depth. On a flat dish that's several percent.
 - The two templates of a pot or a lid leave its wall between them, to a tenth of a millimeter on

@@ -109,19 +109,29 @@ test "the studio's own waste and density reach the weights" with scenarios {
 }
 
 test "the studio's own tolerance decides whether a pot is made" with scenarios {
+  // Over so thick a floor, no lean makes up for rounding the mouth, and it holds 2.97% too much.
+  thimble =
+    one_cup.replace("377.491", "3.5").replace("88", "20").replace(`"foot_mm": 4`, `"floor_mm": 90`)
+  with_studio(with_setting(thimble, `"tolerance_percent": 3`), () => {
+    expect printed_with("holds") == ["Fired and glazed, it holds 3.6 ml to the brim."]
+
+    refusal = "wetsize: Cup, 3.5 ml, in Gangjin: with this wall and glaze, the closest pot holds 3.604 ml, which isn't within"
+    write_file("studio.json", with_setting(thimble, `"tolerance_percent": 2.9`))
+    expect run_command("studio.json") == CommandResult { exit_code: 1, stderr: "{refusal} 2.9%\n" }
+
+    write_file("studio.json", thimble)
+    expect run_command("studio.json") == CommandResult { exit_code: 1, stderr: "{refusal} 2%\n" }
+  })
+}
+
+test "a pot that's closed at the size that's wanted is refused at any tolerance" with scenarios {
   // The wall and the glaze close this neck until the bottle holds 3.4% too much.
   neck = `{"height": 85, "diameter": 10}, {"height": 90, "diameter": 10}], "lines": "straight"`
   bottle = one_cup.replace("377.491", "340").replace("88}]", "88}, {neck}")
-  with_studio(with_setting(bottle, `"tolerance_percent": 3.5`), () => {
-    expect printed_with("holds") == ["Fired and glazed, it holds 351.7 ml to the brim."]
-
-    refusal = "wetsize: Cup, 340 ml, in Gangjin: with this wall and glaze, the closest pot holds 351.662 ml, which isn't within"
-    write_file("studio.json", with_setting(bottle, `"tolerance_percent": 3.4`))
-    expect run_command("studio.json") == CommandResult { exit_code: 1, stderr: "{refusal} 3.4%\n" }
-
-    write_file("studio.json", bottle)
-    expect run_command("studio.json") == CommandResult { exit_code: 1, stderr: "{refusal} 2%\n" }
-  })
+  check_refused(
+    with_setting(bottle, "\"tolerance_percent\": {each("2", "3.5", "50")}"),
+    "Cup, 340 ml, in Gangjin: {closed_reason}",
+  )
 }
 
 test "the studio's own style of lid reaches the lid's card" with scenarios {

@@ -155,6 +155,15 @@ pub fn to_microns(length: F64) -> Microns {
 pub fn Profile.hollow(self, wall: Microns, floor: Microns) -> Profile? {
   require wall >= 0, floor >= 0
 
+  inside = try @room_inside(wall, floor)
+  if inside.is_open() { inside } else { none }
+}
+
+// Returns the hollow whether or not it's open, with a radius of 0 wherever the wall closes it.
+// Returns none if the floor fills the pot.
+pub fn Profile.room_inside(self, wall: Microns, floor: Microns) -> Profile? {
+  require wall >= 0, floor >= 0
+
   if @height() <= floor { return none }
 
   corners = @inward_corners()
@@ -163,9 +172,12 @@ pub fn Profile.hollow(self, wall: Microns, floor: Microns) -> Profile? {
     @follow_inside(edit points, @inside_at(height, wall), wall, corners)
   }
 
-  for edit point in points { point.height -= floor }
-  inside = Profile { points }
-  if inside.is_open() { inside } else { none }
+  Profile {
+    points: points.map(point => Point {
+      radius: max(point.radius, 0),
+      height: point.height - floor,
+    }),
+  }
 }
 
 // Returns where each step of a hollow ends. They're even, but for one more just above the wall on

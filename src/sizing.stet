@@ -55,15 +55,16 @@ fn closest_pot(form: Form, clay: Clay, wanted: Int) -> Pot {
 
   // Scale the whole form until it holds enough, and round its wet depth.
   largest = to_microns(F64(largest_mm * microns_per_mm) / max(curve.aspect(), 1.0))
-  exact = first_where(1, largest, scale => holds(form, curve.profile(scale, scale), wanted))
-    else fail misfit_of(form, curve.profile(largest, largest))
+  exact =
+    scale_for(form, curve, wanted, largest) else fail misfit_beyond(form, curve, wanted, largest)
 
-  nearest = to_whole_mm(clay.upward().resize(exact - form.floor(), :fired, :wet))
+  if is_closed(form, curve.profile(exact, exact)) { fail Misfit.closed }
+  rounded = rounded_depth(form, clay, curve, exact)
 
   // It's rounded up if no width would make up for rounding it down.
   widest = to_microns(min(F64(2 * largest), F64(largest_mm * microns_per_mm) / curve.aspect()))
-  is_deep_enough = holds(form, curve.profile(widest, body_height(form, clay, nearest)), wanted)
-  depth = if is_deep_enough { nearest } else { nearest + microns_per_mm }
+  is_deep_enough = holds(form, curve.profile(widest, body_height(form, clay, rounded)), wanted)
+  depth = if is_deep_enough { rounded } else { rounded + microns_per_mm }
   height = body_height(form, clay, depth)
 
   // Scale just its width to make up for that, and round its wet mouth.
@@ -105,16 +106,50 @@ fn Draft.leaned(self, form: Form, clay: Clay, at_base: Microns) -> Pot {
   }
 }
 
+// Returns the size that's wanted, or none if that's above a limit. The form may be closed there. A
+// search for an open one would miss it, since a stem that's under the floor of a small pot rises
+// through that of a larger one.
+fn scale_for(form: Form, curve: Curve, wanted: Int, limit: Microns) -> Microns? {
+  first_where(1, limit, scale => {
+    inside = curve.profile(scale, scale).room_inside(form.wall(), form.floor()) else return false
+    glazed = inside.room_inside(form.glaze(), form.glaze()) else return false
+    glazed.volume_below(glazed.height() - form.headroom()) >= wanted
+  })
+}
+
+// Returns the nearest wet depth in whole millimeters. But rounding up can lift a stem through the
+// floor, so it's rounded down if that would close the form, even at a hundredth more width.
+fn rounded_depth(form: Form, clay: Clay, curve: Curve, scale: Microns) -> Microns {
+  claim result % 1000 == 0
+
+  exact = clay.upward().resize(scale - form.floor(), :fired, :wet)
+  nearest = to_whole_mm(exact)
+  body = curve.profile(scale + scale / 100, body_height(form, clay, nearest))
+  if nearest > exact and is_closed(form, body) { nearest - microns_per_mm } else { nearest }
+}
+
 fn holds(form: Form, body: Profile, wanted: Int) -> Bool {
   inside = body.hollow(form.wall(), form.floor()) else return false
   glazed_capacity(inside, form.glaze(), form.headroom()) >= wanted
 }
 
-// Says why the largest body that's allowed doesn't hold enough.
-fn misfit_of(form: Form, body: Profile) -> Misfit {
+fn is_closed(form: Form, body: Profile) -> Bool {
   is_above_floor = body.height() > form.floor() + form.glaze()
   glazed = body.hollow(form.wall(), form.floor())?.hollow(form.glaze(), form.glaze())
-  if is_above_floor and glazed is none { :closed } else { :too_large }
+  is_above_floor and glazed is none
+}
+
+// Says why a body that's as large as is allowed doesn't hold enough.
+fn misfit_of(form: Form, body: Profile) -> Misfit {
+  if is_closed(form, body) { :closed } else { :too_large }
+}
+
+// Says why a pot that would be over the largest scale is refused. A form that's closed at that
+// scale may be open at the one that's wanted, and past ten times it, it's plainly too large.
+fn misfit_beyond(form: Form, curve: Curve, wanted: Int, largest: Microns) -> Misfit {
+  if not is_closed(form, curve.profile(largest, largest)) { return :too_large }
+  scale = scale_for(form, curve, wanted, 10 * largest) else return :too_large
+  misfit_of(form, curve.profile(scale, scale))
 }
 
 // Returns how high the fired body is, above its foot, when its wet inside is this deep.

@@ -31,11 +31,27 @@ test "a pot that can't be made is refused" {
 
   // The wall closes this neck until the bottle holds far more than is wanted.
   bottle = form_of([(0, 100), (100, 100), (120, 8), (140, 8)])
-  expect size(bottle, plain_clay, 50, 200) fails :out_of_tolerance(_)
+  expect size(bottle, plain_clay, 50, 200) fails :closed
 
   // This neck only just opens, and closes again when its mouth is rounded to the gauge.
   pinched = Form { ..form_of([(0, 100), (100, 100), (120, 8)]), wall_mm: 3, glaze_mm: 0.8 }
   expect size(pinched, plain_clay, 100, 200) fails :closed
+}
+
+test "a pot that's over the limit is only called closed if it's closed at the size that's wanted" {
+  // At 2 m this tube is 8 mm wide, but it would hold 100 ml at about 4 m.
+  expect size(form_of([(0, 4), (1000, 4)]), plain_clay, 100, 200) fails :too_large
+
+  // This neck is under 3 mm wide at the size that would hold 1,000 liters.
+  flask = form_of([(0, 1000), (100, 1000), (110, 1), (150, 1)])
+  expect size(flask, plain_clay, 1_000_000, 200) fails :closed
+}
+
+test "a depth is rounded down if rounding it up would lift the stem through the floor" {
+  marks = [(0, 50), (6, 2), (35, 2), (36, 60), (85, 90)]
+  goblet = Form { ..form_of(marks), lines: :straight, floor_mm: 39 }
+  expect size(goblet, plain_clay, 155, 10).rib.height() == 57_000
+  expect size(goblet, plain_clay, 156, 10) fails :closed
 }
 
 test "making up for a rounded depth doesn't widen a pot beyond the limit" {
