@@ -1,6 +1,6 @@
 import math { pi }
 import ./form { Thickness }
-import ./outline { Lines }
+import ./outline { Diameter, Lines }
 import ./ruler { distance_to, thinnest_wall }
 import ./samples { Shape, clay_losing, form_of, plain_clay }
 
@@ -162,4 +162,18 @@ test "a stem or a point is made if it's open at the size that's wanted, and else
   } else if nearest_to_axis(body, form.floor()) < F64(form.wall() - 100) {
     expect size(form, plain_clay, wanted, 200) fails :closed
   }
+}
+
+// Returns a form whose lowest two marks are this wide.
+fn on_stem(form: Form, diameter: Diameter) -> Form {
+  var stemmed = form
+  stemmed.outline[0].diameter = diameter
+  stemmed.outline[1].diameter = diameter
+  stemmed
+}
+
+test "a stem that's too thin to lean doesn't keep a cup from its capacity" {
+  form = Form { ..form_of([(0, 1), (15, 1), (30, 53), (80, 60)]), lines: :straight, floor_mm: 20 }
+  expect size(on_stem(form, 0.001), plain_clay, 12, 200) succeeds
+  expect size(form, plain_clay, 20, 50) succeeds
 }
