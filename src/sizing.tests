@@ -177,3 +177,21 @@ test "a stem that's too thin to lean doesn't keep a cup from its capacity" {
   expect size(on_stem(form, 0.001), plain_clay, 12, 200) succeeds
   expect size(form, plain_clay, 20, 50) succeeds
 }
+
+test "a pot that's made on a wide stem is made on any narrower one, and keeps its wall" (
+  stem: u8,
+  step: u8,
+  tolerance: u8,
+) {
+  set_time_limit(120s)
+
+  // At these sizes, the stem and the ledge above it are more than a wall below the floor.
+  marks = [(0, 20), (15, 20), (16, 30), (30, 53), (80, 60)]
+  wide = Form { ..form_of(marks), lines: :straight, floor_mm: 25 }
+  (wanted, allowed) = (Capacity.units(10_000 + Int(step) * 300), 1 + Int(tolerance))
+  _ = size(wide, plain_clay, wanted, allowed) catch :out_of_tolerance(_) { return }
+
+  narrow = on_stem(wide, Diameter.units(1 + Int(stem) * Int(stem) / 20))
+  pot = size(narrow, plain_clay, wanted, allowed)
+  expect pot.trimmed.is_open() and thinnest_wall(pot).is_near(4000.0, 100.0)
+}
