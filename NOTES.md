@@ -39,6 +39,9 @@
   that, so the capacity is all but exact. The depth is rounded up if no width would make up for
   rounding it down, and down if rounding it up would lift a stem through the floor. So a flat dish's
   width gives way to a whole-millimeter depth. A refusal's "closest pot" is the closest with that gauge.
+- The lean stops short of cutting through a thin stem or a point. If the pot would then miss the
+  tolerance, the wall leans on, and the solid clay below the floor is kept as wide as the outline's
+  narrowest.
 - A pot is hollow from its floor to its rim. If the wall and glaze close a pointed base, a stem or a
   neck at the size that's wanted, the pot is refused as closed, even if a larger one within the
   tolerance would be open. The floor is always as thick as the file says, so a pointed base or a stem

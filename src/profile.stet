@@ -35,6 +35,10 @@ pub fn Profile.widest_radius(self) -> Microns {
   @points.map(point => point.radius).max() else panic("a profile has points")
 }
 
+pub fn Profile.narrowest_radius(self) -> Microns {
+  @points.map(point => point.radius).min() else panic("a profile has points")
+}
+
 // Returns the widest radius that's within a distance above or below one of the surface's heights.
 pub fn Profile.widest_near(self, height: Microns, distance: Microns) -> Microns {
   require 0 <= height <= @height(), distance >= 0
@@ -86,6 +90,15 @@ pub fn Profile.stretched_to(self, height: Microns) -> Profile {
   Profile {
     points: @points.map(point => Point { ..point, height: point.height * height / before }),
   }
+}
+
+// Returns the surface with at least this radius at each point below a level. It's unchanged above.
+pub fn Profile.widened_below(self, level: Microns, least: Microns) -> Profile {
+  require 0 < level <= @height()
+
+  above = @points.partition_point(point => point.height < level)
+  below = @points[..above].map(point => Point { ..point, radius: max(point.radius, least) })
+  Profile { points: below + [@inside_at(level, 0)] + @points[above..] }
 }
 
 // Returns the surface standing on an upright foot that's as wide as its base.

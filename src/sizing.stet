@@ -38,17 +38,21 @@ pub fn size(form: Form, clay: Clay, wanted: Capacity, tolerance: Int) -> Pot {
   // The rib is drawn to a gauge in whole millimeters, so the card's figures aren't rounded.
   claim if succeeds { is_to_gauge(result.rib) }
 
-  pot = closest_pot(form, clay, wanted.units)
+  pot = closest_pot(form, clay, wanted.units, tolerance)
   microliters = pot.capacity(form.glaze(), form.headroom())
   if microliters == 0 { fail Misfit.closed }
-  if (microliters - wanted.units).abs() * whole > wanted.units * tolerance {
+  if not is_within(microliters, wanted.units, tolerance) {
     fail Misfit.out_of_tolerance(microliters)
   }
 
   pot
 }
 
-fn closest_pot(form: Form, clay: Clay, wanted: Int) -> Pot {
+fn is_within(microliters: Int, wanted: Int, tolerance: Int) -> Bool {
+  (microliters - wanted).abs() * whole <= wanted * tolerance
+}
+
+fn closest_pot(form: Form, clay: Clay, wanted: Int, tolerance: Int) -> Pot {
   claim if succeeds { result.clay == clay and is_to_gauge(result.rib) }
 
   curve = Curve.through(form.outline, form.lines)
@@ -84,7 +88,12 @@ fn closest_pot(form: Form, clay: Clay, wanted: Int) -> Pot {
     pot.trimmed.is_open() and pot.capacity(form.glaze(), form.headroom()) >= wanted
   })
 
-  draft.leaned(form, clay, lean else most_lean)
+  pot = draft.leaned(form, clay, lean else most_lean)
+  microliters = pot.capacity(form.glaze(), form.headroom())
+  if pot.trimmed.is_open() and is_within(microliters, wanted, tolerance) { return pot }
+
+  // A thin stem or a point may have stopped the lean short.
+  draft.leaned_over_stem(form, clay, wanted)
 }
 
 // A fired body, its wet inside, and how far its wet rim has to move to meet the gauge.
@@ -104,6 +113,23 @@ fn Draft.leaned(self, form: Form, clay: Clay, at_base: Microns) -> Pot {
     rib: @rib.leaned(at_floor, @at_rim),
     trimmed: body.on_foot(form.foot()).resized(clay, :fired, :trimming),
   }
+}
+
+// Leans the wall as far as the capacity needs. Where that would cut through the solid clay below
+// the floor, it's left as wide as the body is drawn at its narrowest.
+fn Draft.leaned_over_stem(self, form: Form, clay: Clay, wanted: Int) -> Pot {
+  claim result.clay == clay
+  claim result.rib.height() == @rib.height()
+    and result.rib.rim_radius() == @rib.rim_radius() + @at_rim
+
+  lean = first_where(-most_lean, most_lean, at_base => {
+    @leaned(form, clay, at_base).capacity(form.glaze(), form.headroom()) >= wanted
+  })
+
+  pot = @leaned(form, clay, lean else most_lean)
+  floor = clay.upward().resize(form.foot() + form.floor(), :fired, :trimming)
+  stem = clay.across().resize(max(@body.narrowest_radius(), 1), :fired, :trimming)
+  Pot { ..pot, trimmed: pot.trimmed.widened_below(floor, stem) }
 }
 
 // Returns the size that's wanted, or none if that's above a limit. The form may be closed there. A

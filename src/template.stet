@@ -65,8 +65,7 @@ pub fn draw(label: Str, pot: Pot, cut: Cut) -> List<Part> {
 }
 
 fn area_of(edge: Profile, back: WholeMm, heel: WholeMm) -> Window {
-  narrowest = edge.points.map(point => point.radius).min() else panic("a profile has points")
-  left = min(narrowest.floor_div(microns_per_mm), back) - margin
+  left = min(edge.narrowest_radius().floor_div(microns_per_mm), back) - margin
   right = max(edge.widest_radius().ceil_div(microns_per_mm), back) + margin
   height = edge.height().ceil_div(microns_per_mm) + heel + 2 * margin
   Window { left, top: -margin, width: right - left, height }
