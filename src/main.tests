@@ -1059,3 +1059,25 @@ const pointed_cone = `
 test "a cone that needs a thicker floor isn't told of a larger one that's open" with scenarios {
   check_refused(gangjin_studio([pointed_cone]), "Cone, 100 ml, in Gangjin: {closed_reason}")
 }
+
+const oil_bottle = `
+  {"name": "Oil bottle", "kind": "cup", "clays": ["Gangjin"], "capacities_ml": [45.5],
+   "outline": [{"height": 0, "diameter": 80}, {"height": 60, "diameter": 150},
+               {"height": 140, "diameter": 90}, {"height": 220, "diameter": 30},
+               {"height": 280, "diameter": 28}, {"height": 300, "diameter": 55}],
+   "wall_mm": 4, "glaze_mm": 0.8}
+  `
+
+test "a bottle whose glazed neck is under 1 mm wide is told that it's closed" with scenarios {
+  wanted = each("45.5", "46", "40", "60")
+  check_refused(
+    gangjin_studio([oil_bottle.replace("45.5", wanted)]),
+    "Oil bottle, {wanted} ml, in Gangjin: {closed_reason}",
+  )
+}
+
+test "the same bottle is made once its neck is wide enough" with scenarios {
+  with_studio(gangjin_studio([oil_bottle.replace("45.5", "80")]), () => {
+    expect printed_with("holds") == ["Fired and glazed, it holds 80 ml to the brim."]
+  })
+}
