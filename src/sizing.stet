@@ -29,6 +29,18 @@ pub spec fn is_to_gauge(rib: Profile) -> Bool {
   rib.height() % 1000 == 0 and 2 * rib.rim_radius() % 1000 == 0
 }
 
+// Fired and glazed, no part of the hollow that's under 1 mm wide has a wider part below it, by more
+// than the 0.01 mm that rounding can account for.
+pub spec fn is_open_at_neck(pot: Pot, form: Form) -> Bool {
+  opaque
+
+  glazed = pot.inside(:fired).hollow(form.glaze_mm.units, form.glaze_mm.units) else return false
+  every at, point in glazed.points {
+    2 * point.radius >= 1000
+      or every below in 0..at { 2 * glazed.points[below].radius <= 2 * point.radius + 10 }
+  }
+}
+
 // `tolerance` is in hundredths of a percent.
 pub fn size(form: Form, clay: Clay, wanted: Capacity, tolerance: Int) -> Pot {
   claim if succeeds {
@@ -37,6 +49,8 @@ pub fn size(form: Form, clay: Clay, wanted: Capacity, tolerance: Int) -> Pot {
 
   // The rib is drawn to a gauge in whole millimeters, so the card's figures aren't rounded.
   claim if succeeds { is_to_gauge(result.rib) }
+
+  claim if succeeds { is_open_at_neck(result, form) }
 
   pot = closest_pot(form, clay, wanted.units, tolerance)
   microliters = pot.capacity(form.glaze(), form.headroom())

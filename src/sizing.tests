@@ -1,5 +1,5 @@
 import math { pi }
-import ./form { Thickness }
+import ./form { Glaze, Thickness }
 import ./outline { Diameter, Lines }
 import ./ruler { distance_to, thinnest_wall }
 import ./samples { Shape, clay_losing, form_of, plain_clay }
@@ -194,4 +194,37 @@ test "a pot that's made on a wide stem is made on any narrower one, and keeps it
   narrow = on_stem(wide, Diameter.units(1 + Int(stem) * Int(stem) / 20))
   pot = size(narrow, plain_clay, wanted, allowed)
   expect pot.trimmed.is_open() and thinnest_wall(pot).is_near(4000.0, 100.0)
+}
+
+type Narrows = in_the_neck | at_the_mouth | at_the_waist
+
+// This picks the size first, and gives the form a neck of a known width there.
+test "a pot is made just if its glazed neck is 1 mm wide, and is never offered a closest pot" (
+  narrows: Narrows,
+  lines: Lines,
+  neck: u8,
+  glaze: u8,
+  step: u8,
+) {
+  set_time_limit(120s)
+  (marks, at) = match narrows {
+    :in_the_neck => ([(0, 50), (30, 70), (70, 1), (100, 30)], 2)
+    :at_the_mouth => ([(0, 50), (30, 70), (70, 30), (100, 1)], 3)
+    :at_the_waist => ([(0, 60), (30, 1), (70, 70), (100, 60)], 1)
+  }
+
+  var form = Form { ..form_of(marks), lines, glaze_mm: Glaze.units(Int(glaze) * 4) }
+  (scale, coat) = (100_000 + Int(step) * 200, form.wall() + form.glaze())
+  width = Int(neck) * 16 - 1000
+  form.outline[at].diameter = Diameter.units((width + 2 * coat) * 100_000 / scale)
+  wanted = room_in(form, Curve.through(form.outline, lines).profile(scale, scale))
+
+  // The gauge's rounding and the lean can move a neck by most of a millimeter.
+  pot = size(form, plain_clay, wanted, 200) catch misfit {
+    expect misfit == :closed and width < 2000
+    return
+  }
+
+  inside = pot.inside(:fired)
+  expect 2.0 * (nearest_to_axis(inside, 10_000) - F64(form.glaze())) > 990.0
 }
