@@ -124,7 +124,10 @@ the neck,** as with `"lid": {"flange_mm": 10}`. A set's largest jar needs the lo
   that a bare rim doesn't need.
 - **A pointed base or a stem is refused until you thicken its floor.** It isn't left solid for you.
   Raise `floor_mm` to a height at which there's room inside the wall and glaze. Every piece of the
-  form then has that floor.
+  form then has that floor. The solid clay below it may be as narrow as you like.
+- **A neck that's under 1 mm wide, fired and glazed, counts as closed,** and the pot is refused. A neck
+  is any part of the hollow that has a wider part below it, so the mouth may be one, but a pointed
+  floor isn't.
 - **A flat dish's width gives way to a whole-millimeter depth.** It holds its capacity, but a plate of
   100 to 400 ml can be 4 to 9% too wide or narrow for its height, so a set may not quite match.
 - **The nesting gap is measured sideways,** so flat dishes come much closer than the figure. Where the
@@ -173,6 +176,8 @@ The proofs leave out these jobs, which are only tested:
 - Each piece's template, shrunk and glazed, holds that piece's capacity within the studio's
   tolerance, or the run is refused. It's proved that no piece misses this check. The volume that the
   check works out is only tested: to 0.1% on usual pots, and to 0.01% on some sharply angled ones.
+- No piece has a glazed neck under 1 mm wide, or the run is refused. It's proved that no piece misses
+  this check. Drawing the glaze that it measures is only tested.
 - Each lid still covers its jar's mouth when it's pushed sideways as far as it goes, or the run is
   refused. It's proved that no lid misses this check. Its bore has to be at least 1 mm wide, too.
 

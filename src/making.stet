@@ -16,6 +16,7 @@ pub fn sized(studio: Studio, form: Form, clay: Clay, wanted: Capacity) -> Pot {
     result.clay == clay
       and sizing.is_to_capacity(result, form, wanted, studio.tolerance_percent.units)
       and sizing.is_to_gauge(result.rib)
+      and sizing.is_open_at_neck(result, form)
   }
 
   sizing.size(form, clay, wanted, studio.tolerance_percent.units) catch misfit {

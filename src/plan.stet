@@ -33,13 +33,14 @@ spec fn is_sized_alone(piece: Piece, studio: Studio, form: Form, clay: Clay) -> 
   sized(studio, form, clay, piece.wanted) returns pot and pot == piece.pot
 }
 
-// The piece is in the set's clay, is drawn to whole gauges, and holds its own capacity within the
-// studio's tolerance.
+// The piece is in the set's clay, is drawn to whole gauges, has no neck that's too narrow, and
+// holds its own capacity within the studio's tolerance.
 spec fn is_right_piece(piece: Piece, studio: Studio, form: Form, clay: Clay) -> Bool {
   piece.pot.clay == clay
     and is_sized_alone(piece, studio, form, clay)
     and sizing.is_to_capacity(piece.pot, form, piece.wanted, studio.tolerance_percent.units)
     and sizing.is_to_gauge(piece.pot.rib)
+    and sizing.is_open_at_neck(piece.pot, form)
     and is_right_lid(piece.lid, form, piece.pot)
 }
 

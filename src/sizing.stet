@@ -8,7 +8,7 @@ import ./clay { Clay }
 import ./form { Capacity, Form }
 import ./outline { Curve }
 import ./pot { Pot, glazed_capacity }
-import ./profile { Profile, to_microns }
+import ./profile { Point, Profile, to_microns }
 import ./units { Microns, microns_per_mm, nearest_mm, whole }
 
 // A form is scaled no taller or wider than this, once it's fired.
@@ -16,6 +16,12 @@ pub const largest_mm = 2000
 
 // How far the base may move in or out to make up for rounding the mouth.
 const most_lean: Microns = 1000
+
+// A fired and glazed neck that's narrower than this counts as closed.
+const least_neck: Microns = 1000
+
+// Rounding to microns can make a hollow that only widens seem to narrow, by less than this.
+const most_ripple: Microns = 10
 
 pub type Misfit = too_large | closed | out_of_tolerance(closest_microliters: Int)
 
@@ -29,16 +35,21 @@ pub spec fn is_to_gauge(rib: Profile) -> Bool {
   rib.height() % 1000 == 0 and 2 * rib.rim_radius() % 1000 == 0
 }
 
-// Fired and glazed, no part of the hollow that's under 1 mm wide has a wider part below it, by more
-// than the 0.01 mm that rounding can account for.
+// No part of a hollow that's under 1 mm wide has a wider part below it, by more than the 0.01 mm
+// that rounding can account for.
+spec fn has_no_narrow_neck(points: [Point]) -> Bool {
+  every at, point in points {
+    every below in 0..at {
+      2 * point.radius >= 1000 or 2 * points[below].radius <= 2 * point.radius + 10
+    }
+  }
+}
+
 pub spec fn is_open_at_neck(pot: Pot, form: Form) -> Bool {
   opaque
 
-  glazed = pot.inside(:fired).hollow(form.glaze_mm.units, form.glaze_mm.units) else return false
-  every at, point in glazed.points {
-    2 * point.radius >= 1000
-      or every below in 0..at { 2 * glazed.points[below].radius <= 2 * point.radius + 10 }
-  }
+  pot.inside(:fired).hollow(form.glaze_mm.units, form.glaze_mm.units) is some(glazed)
+    and has_no_narrow_neck(glazed.points)
 }
 
 // `tolerance` is in hundredths of a percent.
@@ -54,12 +65,31 @@ pub fn size(form: Form, clay: Clay, wanted: Capacity, tolerance: Int) -> Pot {
 
   pot = closest_pot(form, clay, wanted.units, tolerance)
   microliters = pot.capacity(form.glaze(), form.headroom())
-  if microliters == 0 { fail Misfit.closed }
+  if microliters == 0 or not has_open_neck(pot, form) { fail Misfit.closed }
   if not is_within(microliters, wanted.units, tolerance) {
     fail Misfit.out_of_tolerance(microliters)
   }
 
   pot
+}
+
+// A neck is any part of the hollow that has a wider part below it, so a pointed floor isn't one.
+fn has_open_neck(pot: Pot, form: Form) -> Bool {
+  claim result == is_open_at_neck(pot, form)
+
+  glazed = pot.inside(:fired).hollow(form.glaze(), form.glaze()) else return false
+  var widest = 0
+  for at, point in glazed.points {
+    invariant has_no_narrow_neck(glazed.points[..at])
+    invariant every below in 0..at { 2 * glazed.points[below].radius <= widest }
+    invariant widest == 0 or any below in 0..at { 2 * glazed.points[below].radius == widest }
+
+    width = 2 * point.radius
+    if width < least_neck and widest > width + most_ripple { return false }
+    widest = max(widest, width)
+  }
+
+  true
 }
 
 fn is_within(microliters: Int, wanted: Int, tolerance: Int) -> Bool {
