@@ -1081,3 +1081,64 @@ test "the same bottle is made once its neck is wide enough" with scenarios {
     expect printed_with("holds") == ["Fired and glazed, it holds 80 ml to the brim."]
   })
 }
+
+const well_bowl = `
+  {"name": "Bowl", "kind": "bowl", "clays": ["Gangjin"], "capacities_ml": [430],
+   "outline": [{"height": 0, "diameter": 53}, {"height": 16, "diameter": 53},
+               {"height": 60, "diameter": 169}],
+   "lines": "straight", "wall_mm": 4, "glaze_mm": 0.8, "foot_mm": 20,
+   "nest": {"inside": 1, "step_ml": 5, "above_rim_mm": 20}}
+  `
+
+const well_bowl_cards = """
+  == Bowl in Gangjin ==
+  A nesting set: the glazed bowls clear each other, and stack 98 mm high.
+  Found to nest: 225 ml.
+
+  No. 1: Bowl, 430 ml, in Gangjin
+    Weigh out 617 g of clay.
+    Fired and glazed, it holds 430 ml to the brim.
+    Millimeters           Wet  Trimming  Fired
+    Gauge: mouth, inside  191       181    164
+    Gauge: depth, inside   68        65     58
+    Rim, outside          206       196    178
+    Whole height           96        91     82
+    Wall                    5         4      4
+    Floor                   5         4      4
+    Floor and foot         28        27     24
+    Foot, height           23        22     20
+    Foot, outside          65        62     56
+    Foot, inside           56        53     48
+
+  No. 2: Bowl, 225 ml, in Gangjin
+    Weigh out 405 g of clay.
+    Fired and glazed, it holds 225 ml to the brim.
+    Millimeters           Wet  Trimming  Fired
+    Gauge: mouth, inside  154       146    132
+    Gauge: depth, inside   56        53     48
+    Rim, outside          169       161    146
+    Whole height           84        80     72
+    Wall                    5         4      4
+    Floor                   5         4      4
+    Floor and foot         28        27     24
+    Foot, height           23        22     20
+    Foot, outside          52        50     45
+    Foot, inside           43        41     37
+
+  """
+
+test "a bowl is passed over if its foot wedges and lifts its rim too high" with scenarios {
+  check_cards(well_bowl, well_bowl_cards)
+}
+
+test "listed bowls are judged by where a wedged foot stops" with scenarios {
+  // The 235 ml bowl's foot is 0.013 mm too wide for the well, and stops 12 mm above the floor.
+  listed = well_bowl.replace("[430]", "[430, 235]")
+  with_studio(gangjin_studio([listed]), () => {
+    expect run_command("studio.json").stderr.contains("the rim of the 235 ml bowl stands 26.6")
+
+    write_file("studio.json", gangjin_studio([listed.cut_text(`"nest"`).0 + `"nest": null}`]))
+    verdict = "A nesting set: the glazed bowls clear each other, and stack 110 mm high."
+    expect printed_with("nest") == [verdict] and is_on_page(verdict)
+  })
+}
