@@ -7,7 +7,7 @@ import collections
 import itertools
 import random
 
-from measure_page import check_piece_rows, clay_around, print_page, read_cards, read_templates, resized, widest
+from measure_page import check_piece_rows, clay_around, drawn_clay, print_page, read_cards, read_templates, resized, widest
 
 checked = collections.Counter()
 
@@ -29,11 +29,6 @@ def check_form(form, clay):
         assert left >= form["wall_mm"] - 0.1, f"the foot hangs by {left} mm of clay"
         is_narrowed = fired["Foot, inside"] < 2 * (outside[0][0] - form["wall_mm"]) - 1
         checked["narrowed hollow" if is_narrowed else "plain ring"] += 1
-
-
-def drawn_clay(draw):
-    across, up = ({"trimming_percent": draw.randint(2, 8), "fired_percent": draw.randint(8, 22)} for _ in range(2))
-    return {"name": "Clay", "shrinkage": across, "height_shrinkage": up}
 
 
 def drawn_form(draw):

@@ -372,6 +372,11 @@ def check_studio(studio):
                 checked["nesting" if nests else "not nesting"] += 1
 
 
+def drawn_clay(draw):
+    across, up = ({"trimming_percent": draw.randint(2, 8), "fired_percent": draw.randint(8, 22)} for _ in range(2))
+    return {"name": "Clay", "shrinkage": across, "height_shrinkage": up}
+
+
 def drawn_studio(draw):
     studio = json.loads(EXAMPLE.read_text(encoding="utf-8"))
     for clay in studio["clays"]:

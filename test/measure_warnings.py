@@ -8,7 +8,7 @@ import random
 import re
 import subprocess
 
-from measure_page import Glazed, print_page, read_cards, read_templates, resized
+from measure_page import Glazed, drawn_clay, print_page, read_cards, read_templates, resized
 
 THIN_LIP = r"Thin lip: fired, its outer (\d+) mm is under half as thick as the wall\."
 LOOSE_LID = r"Loose lid: fired, it can shift (\d+) mm from side to side\."
@@ -68,11 +68,6 @@ def check_form(form, clay):
     if form["kind"] == "jar":
         inside = resized(templates["No. 1, wet inside"], clay, "wet", "fired")
         check_lid(form, warnings["Lid for No. 1"], read_cards(page, printed)["Lid for No. 1"], inside)
-
-
-def drawn_clay(draw):
-    across, up = ({"trimming_percent": draw.randint(2, 8), "fired_percent": draw.randint(8, 22)} for _ in range(2))
-    return {"name": "Clay", "shrinkage": across, "height_shrinkage": up}
 
 
 def form_of(draw, kind, marks, **fields):
