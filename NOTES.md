@@ -21,7 +21,7 @@
    README.md.
 8. A lid whose card has no warning shifts, by the rule in README.md, no more than twice its play plus
    2 mm.
-9. A form with `nest` gives only nesting sets, with no rim higher than I allowed.
+9. A form with `nest` gives only nesting sets, and no rim really stands higher than I allowed.
 10. Each found bowl is the closest that fits: no capacity that was passed over would have.
 11. Every card and template is just as if I had listed the found capacities myself.
 12. Every weight on a card is a whole number of the scale's steps.
@@ -72,10 +72,13 @@
   level with its bare base. The base may touch the next bowl's floor, and all else has to clear, so
   such a bowl doesn't nest if it would stand on the wall.
 - Bowls don't nest if more than half of one's body stands above the rim of the next.
-- Nesting is worked out in slices of 0.02 mm, each at its worst radius, and with each bowl standing
-  as low as it might. So a set that only just clears may be turned down. It's judged within one form
-  and one clay, and only for two or more bowls. A set that doesn't nest still gets its templates,
-  unless its form has `nest`.
+- Rims, going halfway in and a stack's height are judged where each bowl really comes to rest, in
+  listed sets too. That's where its bare foot first meets the next bowl's glaze, on the floor or wedged
+  above it. A foot needs no gap.
+- The gap between bowls is worked out in slices of 0.02 mm, each at its worst radius, and with each
+  bowl standing as low as it might. So a set that only just clears may be turned down. Nesting is
+  judged within one form and one clay, and only for two or more bowls. A set that doesn't nest still
+  gets its templates, unless its form has `nest`.
 - `above_rim_mm` is measured from each bowl to the next larger one alone, so a set's rises add up. A
   rim that's exactly at the limit is allowed.
 - A form with `nest` is refused for the first of these that applies: `nest` itself is wrong, a listed

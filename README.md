@@ -132,6 +132,8 @@ the neck,** as with `"lid": {"flange_mm": 10}`. A set's largest jar needs the lo
   100 to 400 ml can be 4 to 9% too wide or narrow for its height, so a set may not quite match.
 - **The nesting gap is measured sideways,** so flat dishes come much closer than the figure. Where the
   wall rises at 10°, a gap of 1 mm leaves 0.17 mm between the glazes. Raise `nesting_gap_mm` for them.
+- **A nested foot gets no gap.** Rims and the stack's height are measured where the templates have each
+  foot come to rest. In an upright well, a foot that's trimmed a hair wider wedges much higher.
 
 ## What's proved, checked and tested
 **Proved**
@@ -148,9 +150,9 @@ the neck,** as with `"lid": {"flange_mm": 10}`. A set's largest jar needs the lo
 - Bowls are called "A nesting set" only if, above its foot, each keeps your gap from every larger one,
   where it stands and on its way in. They're only turned down for a fault that they have. This is
   proved of bowls cut into thin slices, which leave out no height. Measuring the slices, and the floor
-  and foot that decide where a bowl stands, is only tested.
+  and foot that decide where a bowl stands, is only tested, and so is the stack's height.
 - Every set of a form with `nest` is called a nesting set, and has no rim higher than you allowed.
-  Each bowl is taken to stand as low as it might, so a real rim may be slightly higher.
+  Working out where each bowl comes to rest, from which its rim is measured, is only tested.
 - Such a set has the listed bowls, and as many more on each side as you asked for. Each found bowl is
   sized just as a listed one is, and is a whole number of steps. It's the closest that fits together
   with those before it, **of the bowls that the program doesn't refuse to make.** That its card and
@@ -199,6 +201,8 @@ The proofs leave out these jobs, which are only tested:
   bowls there, on either side of where they start to nest, for seven outlines, with and without feet.
   test/measure_cards.py measures every row for drawn outlines that go in and out at will.
   test/measure_warnings.py measures drawn rims and lids there, and checks each warning and its figure.
+  test/measure_stacks.py lowers drawn bowls into each other there, often into an upright well, and
+  checks their rims, how far in they go and the stack's height.
   test/measure_sets.py finds drawn sets by listing capacities run after run, measures their rims
   there, and checks that `nest` gives the same cards and page, or is refused where that fails.
 

@@ -2,13 +2,15 @@
 // radius that's in it, so no height goes unchecked.
 import ./form { Form }
 import ./pot { Pot }
+import ./resting { Stance, lift }
 import ./units { Microns, nearest_mm }
 
 pub const slice_height: Microns = 20
 
 // A fired and glazed bowl. Both lists run from the table to the top of the glaze on the rim.
 //
-// A bowl that stands higher has more room, so whatever decides where one stands errs low.
+// A bowl that stands higher has more room, so the slices have it stand as low as it might. That's
+// only safe for the gap. Rims, going halfway in and a stack's height go by where it really rests.
 pub data Bowl {
   outside: List<Microns>,  // The widest radius in each slice.
   inside: List<Microns>,   // The narrowest radius in each slice, which is 0 in the floor.
@@ -16,6 +18,9 @@ pub data Bowl {
   foot_slices: Size,       // How many slices have nothing but the bare foot ring.
   floor_slices: Size,      // How many slices are wholly in the floor and its glaze.
   rim_height: Microns,     // From the table to the bare rim.
+  glaze_bottom: Microns,   // From the table to the lowest of the body's glaze.
+  glaze_top: Microns,      // From the table to the top of the glaze on the rim.
+  stance: Stance,
 }
 
 pub fn Bowl.of(form: Form, pot: Pot) -> Bowl {
@@ -32,12 +37,15 @@ pub fn Bowl.of(form: Form, pot: Pot) -> Bowl {
   (inside, outside) = (pot.inside(:fired), pot.outside(:fired))
   floor_slices = Size((outside.height() - inside.height() + form.glaze()) / slice_height)
 
+  // The glaze under the body hangs down beside the top of the foot.
+  (glaze_bottom, glaze_top) = (max(form.foot() - form.glaze(), 0), outside.height() + form.glaze())
+
   // With half a slice more, the coat at a slice's middle covers the real one all through the slice.
   half = slice_height / 2
   coat = form.glaze() + half
   Bowl {
     outside: List.filled_by(
-      (outside.height() + form.glaze()).ceil_div(slice_height),
+      glaze_top.ceil_div(slice_height),
       at => outside.coat_radius(at * slice_height + half, coat, :outward),
     ),
     // The hollow's slices start at the top of the floor's glaze, where a flat base stands.
@@ -47,10 +55,12 @@ pub fn Bowl.of(form: Form, pot: Pot) -> Bowl {
     ),
     // That thicker coat mustn't stop a foot which would slide on down a steep wall.
     foot_radius: outside.base_radius() - slice_height,
-    // The glaze under the body hangs down beside the top of the foot.
-    foot_slices: max(form.foot() - form.glaze(), 0) / slice_height,
+    foot_slices: glaze_bottom / slice_height,
     floor_slices,
     rim_height: outside.height(),
+    glaze_bottom,
+    glaze_top,
+    stance: Stance.of(form, pot),
   }
 }
 
@@ -88,7 +98,7 @@ fn Bowl.openings(self) -> List<Microns> {
   openings
 }
 
-// Returns the slice of the large bowl in which the small one's foot comes to rest.
+// Returns the lowest slice of the large bowl in which the small one's foot might come to rest.
 fn seat(small: Bowl, large: Bowl) -> Size {
   claim rests(small, large, result)
 
@@ -96,7 +106,7 @@ fn seat(small: Bowl, large: Bowl) -> Size {
   max(too_narrow, large.floor_slices)
 }
 
-// Returns the slice above the table at which each bowl stands, when each is in the one before it.
+// Returns the lowest slice above the table at which each bowl might stand, in the one before it.
 fn levels(bowls: [Bowl]) -> List<Size> {
   claim result.size == bowls.size
   claim every i in 1..bowls.size { rests(bowls[i], bowls[i - 1], result[i] - result[i - 1]) }
@@ -135,8 +145,8 @@ fn pinch(small: Bowl, large: Bowl, seat: Size) -> Pinch? {
 }
 
 // A bowl with more than half of its body above the next one's rim is on that bowl, and not in it.
-fn is_perched(small: Bowl, large: Bowl, seat: Int) -> Bool {
-  2 * (large.inside.size - seat) < small.foot_slices + small.outside.size
+fn is_perched(small: Bowl, large: Bowl) -> Bool {
+  2 * (large.glaze_top - lift(small.stance, large.stance)) < small.glaze_bottom + small.glaze_top
 }
 
 // `inner` and `outer` are positions in the list of bowls.
@@ -172,9 +182,7 @@ spec fn all_clear(bowls: [Bowl], gap: Int) -> Bool {
 
 // In a nesting set, every bowl clears every larger one, and is down inside its neighbor.
 pub spec fn is_nesting_set(bowls: [Bowl], gap: Int) -> Bool {
-  at = levels(bowls)
-  all_clear(bowls, gap)
-    and every i in 1..bowls.size { not is_perched(bowls[i], bowls[i - 1], at[i] - at[i - 1]) }
+  all_clear(bowls, gap) and every i in 1..bowls.size { not is_perched(bowls[i], bowls[i - 1]) }
 }
 
 // A set is only turned down for a fault that it has.
@@ -186,10 +194,7 @@ pub spec fn Verdict.is_true_of(self, bowls: [Bowl], gap: Int) -> Bool {
       outer < inner < bowls.size
         and not clears(bowls[inner], bowls[outer], at[inner] - at[outer], gap)
     }
-    :perched(inner) => {
-      0 < inner < bowls.size
-        and is_perched(bowls[inner], bowls[inner - 1], at[inner] - at[inner - 1])
-    }
+    :perched(inner) => 0 < inner < bowls.size and is_perched(bowls[inner], bowls[inner - 1])
   }
 }
 
@@ -199,15 +204,12 @@ pub fn judge(bowls: [Bowl], gap: Microns) -> Verdict {
   claim (result is :nests(_)) == is_nesting_set(bowls, gap)
 
   stack = levels(bowls)
-  var top = 0
   for inner, bowl in bowls {
     invariant every i in 0..inner {
       every j in 0..i { clears(bowls[i], bowls[j], stack[i] - stack[j], gap) }
     }
 
-    if inner > 0 and is_perched(bowl, bowls[inner - 1], stack[inner] - stack[inner - 1]) {
-      return :perched(inner)
-    }
+    if inner > 0 and is_perched(bowl, bowls[inner - 1]) { return :perched(inner) }
 
     for outer in reverse 0..inner {
       if pinch(bowl, bowls[outer], stack[inner] - stack[outer]) is some(closest)
@@ -215,18 +217,26 @@ pub fn judge(bowls: [Bowl], gap: Microns) -> Verdict {
         return :too_close(inner, outer, closest)
       }
     }
-
-    top = max(top, stack[inner] + bowl.outside.size)
   }
 
-  :nests(top * slice_height)
+  :nests(stack_height(bowls))
 }
 
-// With each bowl standing where the verdict has it, no rim is more than this above the one before.
+fn stack_height(bowls: [Bowl]) -> Microns {
+  var level = 0, top = 0
+  for at, bowl in bowls {
+    if at > 0 { level += lift(bowl.stance, bowls[at - 1].stance) }
+    top = max(top, level + bowl.outside.size * slice_height)
+  }
+
+  top
+}
+
+// With each bowl where it comes to rest, no rim is more than this above the one before.
 pub spec fn keeps_rims(bowls: [Bowl], limit: Int) -> Bool {
-  at = levels(bowls)
-  at.size == bowls.size and every i in 1..bowls.size {
-    at[i] * 20 + bowls[i].rim_height <= at[i - 1] * 20 + bowls[i - 1].rim_height + limit
+  every i in 1..bowls.size {
+    lift(bowls[i].stance, bowls[i - 1].stance) + bowls[i].rim_height
+      <= bowls[i - 1].rim_height + limit
   }
 }
 
@@ -237,10 +247,9 @@ pub data HighRim { inner: Size, rise: Microns }
 pub fn high_rim(bowls: [Bowl], limit: Microns) -> HighRim? {
   claim (result is none) == keeps_rims(bowls, limit)
 
-  stack = levels(bowls)
   for inner in 1..bowls.size {
-    lift = (stack[inner] - stack[inner - 1]) * slice_height
-    rise = lift + bowls[inner].rim_height - bowls[inner - 1].rim_height
+    (small, large) = (bowls[inner], bowls[inner - 1])
+    rise = lift(small.stance, large.stance) + small.rim_height - large.rim_height
     if rise > limit { return HighRim { inner, rise } }
   }
 

@@ -36,57 +36,33 @@ test "a bowl that won't go in isn't nested, though nothing touches above its foo
   expect judge([upright(50, 50, 1), upright(47, 45, 1)], 1000) == :perched(1)
 }
 
+// Returns a bowl with these slices, the first of which is its floor. Any foot reaches that floor.
+fn sliced(outside: [Microns], inside: [Microns], foot_radius: Microns, foot_slices: Size) -> Bowl {
+  top = outside.size * slice_height
+  Bowl {
+    outside,
+    inside,
+    foot_radius,
+    foot_slices,
+    floor_slices: 1,
+    rim_height: top,
+    glaze_bottom: foot_slices * slice_height,
+    glaze_top: top,
+    stance: Stance { foot_radius: 0, inside: cylinder(1, 1), floor: slice_height, glaze: 0 },
+  }
+}
+
 test "a bowl that would fit inside has to pass the mouth too" {
-  closed = Bowl {
-    outside: [12, 12, 12, 7],
-    inside: [0, 10, 10, 5],
-    foot_radius: 9,
-    foot_slices: 0,
-    floor_slices: 1,
-    rim_height: 80,
-  }
-
-  small = Bowl {
-    outside: [2, 6],
-    inside: [0, 4],
-    foot_radius: 2,
-    foot_slices: 1,
-    floor_slices: 1,
-    rim_height: 40,
-  }
-
+  closed = sliced([12, 12, 12, 7], [0, 10, 10, 5], 9, 0)
+  small = sliced([2, 6], [0, 4], 2, 1)
   expect judge([closed, small], 1) == :too_close(1, 0, Pinch { slice: 1, gap: -1 })
   expect judge([Bowl { ..closed, inside: [0, 10, 10, 7] }, small], 1) is :nests(_)
 }
 
 test "a rim that stands above its neighbor has to clear the next bowl out" {
-  large = Bowl {
-    outside: [12; 6],
-    inside: [0, 10, 10, 10, 10, 10],
-    foot_radius: 9,
-    foot_slices: 0,
-    floor_slices: 1,
-    rim_height: 120,
-  }
-
-  low = Bowl {
-    outside: [8; 3],
-    inside: [0, 6, 6],
-    foot_radius: 8,
-    foot_slices: 0,
-    floor_slices: 1,
-    rim_height: 60,
-  }
-
-  flared = Bowl {
-    outside: [4, 4, 11],
-    inside: [0, 2, 9],
-    foot_radius: 4,
-    foot_slices: 0,
-    floor_slices: 1,
-    rim_height: 60,
-  }
-
+  large = sliced([12; 6], [0, 10, 10, 10, 10, 10], 9, 0)
+  low = sliced([8; 3], [0, 6, 6], 8, 0)
+  flared = sliced([4, 4, 11], [0, 2, 9], 4, 0)
   expect judge([large, low, flared], 1) == :too_close(2, 0, Pinch { slice: 2, gap: -1 })
 }
 
@@ -108,7 +84,7 @@ test "a bowl that stands on the wall has its rim that much higher" {
 
   pot = Pot { clay: clay_losing(0, 0), rib, trimmed: cylinder(66_000, 48_000) }
   cone = Bowl.of(Form { ..Shape.beaker.form(), glaze_mm: 0 }, pot)
-  expect high_rim([cone, upright(40, 30, 0)], 0) is some(HighRim { rise: 9960..=10_000, .. })
+  expect high_rim([cone, upright(40, 30, 0)], 0) == HighRim { inner: 1, rise: 10_000 }
 }
 
 test "well spaced bowls nest, and closed or nearly equal ones don't" {
@@ -168,9 +144,10 @@ test "in a nesting pair, the two clays are always further apart than their glaze
   bowls = [Bowl.of(form, large), Bowl.of(form, small)]
   if judge(bowls, 100) is not :nests(_) { return }
 
-  lift = levels(bowls)[1] * slice_height
+  level = levels(bowls)[1] * slice_height
   hollow = places_on(large.inside(:fired), form.floor() + form.foot())
-  body = places_on(small.outside(:fired), lift).filter(place => place.1 >= F64(lift + form.foot()))
+  body =
+    places_on(small.outside(:fired), level).filter(place => place.1 >= F64(level + form.foot()))
   coats = F64(2 * form.glaze())
   expect body.all(
     ((x, y)) => hollow.all(((u, v)) => (x - u) * (x - u) + (y - v) * (y - v) > coats * coats)

@@ -24,8 +24,8 @@ OUTLINES = [
 ]
 CLAYS = {clay["name"]: clay for clay in json.loads(EXAMPLE.read_text(encoding="utf-8"))["clays"]}
 
-# The program has a bowl stand as low as it might, by up to three slices of 0.02 mm.
-SLACK = 0.06
+# A rim is measured here to within this, either way.
+SLACK = 0.02
 Run = collections.namedtuple("Run", "code cards error page")
 checked = collections.Counter()
 
@@ -59,7 +59,7 @@ def fits_in(form, nest, clay, capacities):
     if "A nesting set" not in by_hand.cards or "above_rim_mm" not in nest:
         return "A nesting set" in by_hand.cards
 
-    low, high = (highest_rise(form, CLAYS[clay], by_hand.page, len(capacities), s) for s in (SLACK, -0.02))
+    low, high = (highest_rise(form, CLAYS[clay], by_hand.page, len(capacities), s) for s in (SLACK, -SLACK))
     if low <= nest["above_rim_mm"] < high:
         # It's too close to measure on the page, so the program judges these as listed bowls.
         checked["too close to measure"] += 1
