@@ -145,8 +145,15 @@ fn pinch(small: Bowl, large: Bowl, seat: Size) -> Pinch? {
 }
 
 // A bowl with more than half of its body above the next one's rim is on that bowl, and not in it.
-fn is_perched(small: Bowl, large: Bowl) -> Bool {
-  2 * (large.glaze_top - lift(small.stance, large.stance)) < small.glaze_bottom + small.glaze_top
+spec fn is_perched(small: Bowl, large: Bowl) -> Bool {
+  above_rim = lift(small.stance, large.stance) + small.glaze_top - large.glaze_top
+  2 * above_rim > small.glaze_top - small.glaze_bottom
+}
+
+fn goes_halfway_in(small: Bowl, large: Bowl) -> Bool {
+  claim result == not is_perched(small, large)
+
+  2 * (large.glaze_top - lift(small.stance, large.stance)) >= small.glaze_bottom + small.glaze_top
 }
 
 // `inner` and `outer` are positions in the list of bowls.
@@ -209,7 +216,7 @@ pub fn judge(bowls: [Bowl], gap: Microns) -> Verdict {
       every j in 0..i { clears(bowls[i], bowls[j], stack[i] - stack[j], gap) }
     }
 
-    if inner > 0 and is_perched(bowl, bowls[inner - 1]) { return :perched(inner) }
+    if inner > 0 and not goes_halfway_in(bowl, bowls[inner - 1]) { return :perched(inner) }
 
     for outer in reverse 0..inner {
       if pinch(bowl, bowls[outer], stack[inner] - stack[outer]) is some(closest)

@@ -142,7 +142,9 @@ fn make_set(
     prove pieces.size >= 2
     prove bowls_of(form, pieces) returns _
     prove every at, piece in pieces {
-      search.bowl_for(studio, form, clay, piece.wanted) == bowls_of(form, pieces)[at]
+      if search.bowl_for(studio, form, clay, piece.wanted) is some(made) {
+        made == bowls_of(form, pieces)[at]
+      }
     }
 
     search.fits_as_asked(bowls_of(form, pieces), studio, form, clay, capacities)

@@ -15,7 +15,7 @@ data Chosen { capacities: List<Capacity>, stacks: List<List<Bowl>> }
 type Side = inside | outside
 
 // These are the bowls that the capacities give, if they're listed by hand in this clay.
-pub spec fn are_bowls_for(
+spec fn are_bowls_for(
   bowls: [Bowl],
   studio: Studio,
   form: Form,
@@ -128,7 +128,9 @@ pub proof fn fits_as_asked(
 ) {
   require is_right_choice(capacities, studio, form)
   require studio.clays_for(form) returns clays and clays.has(clay)
-  require are_bowls_for(bowls, studio, form, clay, capacities)
+  require bowls.size == capacities.size and every at, wanted in capacities {
+    if bowl_for(studio, form, clay, wanted) is some(made) { made == bowls[at] }
+  }
 
   claim if form.nest is some(nest) { bowls.size >= 2 and is_as_asked(bowls, studio, nest) }
 
