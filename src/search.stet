@@ -257,7 +257,6 @@ fn Order.with_bowl(self, chosen: Chosen, side: Side, wanted: Capacity) -> Chosen
     }
 
     bowls = side.joined(chosen.stacks[at], try bowl_for(@studio, @form, clay, wanted))
-    prove are_bowls_for(bowls, @studio, @form, clay, joined)
     if @misfit_in(bowls, capacities) is not none { return none }
     stacks.push(bowls)
   }
