@@ -1,11 +1,9 @@
 # Notes
 
 ## Open questions
-- **May a weight be rounded to less clay than the piece itself has?** You asked for the nearest step
-  of the scale, but rule 6 says that a weight is enough to make the piece. A cup that's 129 g of clay,
-  and 142 g with 10% waste, would get 100 g in steps of 100, and 0 g in steps of 500. For now rule 6
-  wins: where the nearest step is less than the piece with no waste at all, the card gives the step
-  above. Rounding may still use up all of the allowance for waste. Should some of it be kept?
+- **Should a pot that's only just closed be made a little larger?** You said that a pot that's closed
+  at the size that's wanted is refused, so it is, even if a slightly larger one would be open and within
+  the tolerance. A cone whose floor closes at 54.4 ml, and opens at 55.3, needs a thicker floor.
 
 ## Rules that must always hold
 1. A pot that's made to its template, shrunk by my figures and glazed holds what I asked for, within
@@ -16,7 +14,7 @@
 4. Every length on a card is a whole number of millimeters, and agrees with the template. A card's
    belly is its template's belly, and a foot that's hollowed by its card keeps its wall.
 5. Templates print at full size, however large the pot is.
-6. The weight on a card is enough clay to make the piece.
+6. The weight on a card is enough clay to make the piece: it's never less than the piece's own clay.
 7. A piece's card warns of a thin lip exactly when its own trimming template has one, by the rule in
    README.md.
 8. A lid whose card has no warning shifts, by the rule in README.md, no more than twice its play plus
@@ -42,6 +40,8 @@
 - The lean stops short of cutting through a thin stem or a point. If the pot would then miss the
   tolerance, the wall leans on, and the solid clay below the floor is kept as wide as the outline's
   narrowest.
+- A pot that would be over 2 m is told that it's too large, unless it's closed both at 2 m and at the
+  size that's wanted, which is looked for up to 20 m.
 - A pot is hollow from its floor to its rim. If the wall and glaze close a pointed base, a stem or a
   neck at the size that's wanted, the pot is refused as closed, even if a larger one within the
   tolerance would be open. The floor is always as thick as the file says, so a pointed base or a stem
@@ -61,6 +61,7 @@
 - A weight is for the trimmed shape at its wet size, with a solid foot, plus the waste. It's rounded up
   to a gram, and then to the nearest step of the scale, with a half going up. If that's less than the
   same shape weighs with no waste, it's the step above instead, and the card doesn't remark on it.
+  None of the waste is held back from rounding.
 - `scale_step_g` is written without a point, as the counts in `nest` are, so `10.0` is refused.
 - A foot's hollow is upright, and as deep as the foot is high. Its ring is as thick as the wall if
   that leaves at least the wall less 0.1 mm of fired clay to the outside, in every direction.

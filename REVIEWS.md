@@ -1,4 +1,6 @@
 # Reviews
+Each review describes the commit that it names. The four bugs below have since been mended, and so have
+the points on a neck's width and a pedestal's foot. The owner has let the other points stand.
 
 ## 2027-01-09, of 58e3c64
 Two bugs. The program wasn't changed.
