@@ -47,7 +47,8 @@
   tolerance would be open. The floor is always as thick as the file says, so a pointed base or a stem
   stays refused until the master thickens it.
 - A neck is measured on the pot that would be made, after the gauge's rounding and the lean. The part
-  below it has to be more than 0.01 mm wider, since less than that may be only rounding.
+  below it has to be more than 0.01 mm wider, since less than that may be only rounding. So an
+  upright well in a stem, if it's under 1 mm wide, is a neck whenever it leans in.
 - A rim is cut level at the outline's top mark, so a flared wall tapers to an edge there. It isn't
   built up, since a feather edge is sometimes wanted.
 - If no mark of an outline is narrower than the one before it, its pieces' cards have no belly rows.

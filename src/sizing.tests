@@ -156,6 +156,14 @@ test "a stem or a point is made if it's open at the size that's wanted, and else
   body = Curve.through(form.outline, lines).profile(scale, scale)
   wanted = room_in(form, body)
   if nearest_to_axis(body, form.floor()) > F64(form.wall() + form.glaze()) {
+    // A well in the stem is a neck if it's under 1 mm wide and leans in.
+    drawn = closest_pot(form, plain_clay, wanted.units, 200)
+    if form.floor() < scale * 35 / 100 and not has_open_neck(drawn, form) {
+      expect nearest_to_axis(drawn.inside(:fired), form.glaze()) < F64(form.glaze() + 510)
+      expect size(form, plain_clay, wanted, 200) fails :closed
+      return
+    }
+
     pot = size(form, plain_clay, wanted, 200)
     expect (pot.outside(:fired).height() - form.foot() - scale).abs() < 1000
     expect thinnest_wall(pot).is_near(4000.0, 100.0)
@@ -243,4 +251,11 @@ test "a neck of just 1 mm is open, and a narrower floor or well isn't a neck" {
   expect not is_neck_open([30_000, 1499, 1499, 50_000])
   expect is_neck_open([1100, 30_000]) and is_neck_open([1300, 1300, 30_000])
   expect not is_neck_open([1400, 1300, 30_000])
+}
+
+test "a well that's under 1 mm wide is a neck if it leans in" {
+  // Glazed, this well is 0.676 mm wide at the floor, and 0.658 mm at the top of the stem.
+  goblet = Form { ..form_of([(0, 1), (6, 8), (35, 8), (36, 60), (100, 100)]), floor_mm: 39.55 }
+  expect size(goblet, plain_clay, 805.744, 200) fails :closed
+  expect size(Form { ..goblet, floor_mm: 52 }, plain_clay, 805.744, 200) succeeds
 }
