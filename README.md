@@ -51,7 +51,7 @@ Start from [examples/studio.json](examples/studio.json). A field with no default
 | `name`, `kind` | | The kind is `cup`, `bowl` or `jar` |
 | `clays` | | The names of the clays to make a set in |
 | `capacities_ml` | | One for each piece of a set |
-| `outline` | | The outside, as a `height` and a `diameter` at two or more rising marks, from the top of the foot to the rim. Only its proportions count |
+| `outline` | | The fired outside, under the glaze, as a `height` and a `diameter` at two or more rising marks, from the top of the foot to the rim. Only its proportions count, and the inside follows from the wall |
 | `lines` | `smooth` | How the marks are joined: `smooth` or `straight` |
 | `wall_mm`, `glaze_mm` | | Fired thicknesses, which stay the same throughout a set |
 | `floor_mm` | `wall_mm` | The floor's fired thickness. A pointed base or a stem needs a thicker one, or the wall closes it |
@@ -102,12 +102,13 @@ they're rounded, and printed to the nearest millimeter.
 
     Thin lip: fired, its outer 30 mm is under half as thick as the wall.
 
-A flared wall tapers to an edge at the rim. The figure is how far in from that edge the fired, bare
-outside lies, measured level on one side, at half the wall's thickness below the rim (or at the
-outline's lowest mark, if the body isn't that deep). A cup, bowl or jar is warned if that's more than
-twice the wall's thickness. **To cure it, end the outline with an upright edge:** after a last mark of
-`{"height": 30, "diameter": 200}`, add `{"height": 34, "diameter": 200}`. The edge is scaled with the
-outline, so make it tall enough to be half a wall high on the smallest piece.
+A rim is cut level at the outline's top mark, so a flared wall tapers to an edge there. The figure is
+how far in from that edge the fired, bare outside lies, measured level on one side, at half the wall's
+thickness below the rim (or at the outline's lowest mark, if the body isn't that deep). A cup, bowl or
+jar is warned if that's more than twice the wall's thickness. **To cure it, end the outline with an
+upright edge:** after a last mark of `{"height": 30, "diameter": 200}`, add
+`{"height": 34, "diameter": 200}`. The edge is scaled with the outline, so make it tall enough to be
+half a wall high on the smallest piece.
 
     Loose lid: fired, it can shift 5 mm from side to side.
 
@@ -118,10 +119,10 @@ if that's more than twice the play, plus 2 mm. **The usual cure is a flange that
 the neck,** as with `"lid": {"flange_mm": 10}`. A set's largest jar needs the longest one.
 
 ## Limits
-- **Capacity is measured to the bare rim,** since celadon draws back from a rim. A glaze that stays
-  on the rim raises the brim, and a shallow pot can then hold more than the tolerance allows: about
-  2.6% more in the example's 250 ml bowl. Nesting still counts glaze on the rim, so it asks for room
-  that a bare rim doesn't need.
+- **Capacity is measured to the bare rim,** inside the glaze and with the lid off, since celadon draws
+  back from a rim. A glaze that stays on the rim raises the brim, and a shallow pot can then hold more
+  than the tolerance allows: about 2.6% more in the example's 250 ml bowl. Nesting still counts glaze
+  on the rim, so it asks for room that a bare rim doesn't need.
 - **A pointed base or a stem is refused until you thicken its floor.** It isn't left solid for you.
   Raise `floor_mm` to a height at which there's room inside the wall and glaze. Every piece of the
   form then has that floor. The solid clay below it may be as narrow as you like.
