@@ -1,5 +1,6 @@
 // Sizes one of a studio's pots, or tells the master why it can't be made.
 import ./clay { Clay }
+import ./closing
 import ./form { Capacity, Form }
 import ./pot { Pot }
 import ./sizing
@@ -16,7 +17,7 @@ pub fn sized(studio: Studio, form: Form, clay: Clay, wanted: Capacity) -> Pot {
     result.clay == clay
       and sizing.is_to_capacity(result, form, wanted, studio.tolerance_percent.units)
       and sizing.is_to_gauge(result.rib)
-      and sizing.is_open_at_neck(result, form)
+      and closing.is_open_at_neck(result, form)
   }
 
   sizing.size(form, clay, wanted, studio.tolerance_percent.units) catch misfit {

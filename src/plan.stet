@@ -1,5 +1,6 @@
 // Turns a studio's forms into numbered pieces, in a set for each form and clay.
 import ./clay { Clay }
+import ./closing
 import ./form { Capacity, Form }
 import ./lid { Lid }
 import ./making { piece_name, sized }
@@ -40,7 +41,7 @@ spec fn is_right_piece(piece: Piece, studio: Studio, form: Form, clay: Clay) -> 
     and is_sized_alone(piece, studio, form, clay)
     and sizing.is_to_capacity(piece.pot, form, piece.wanted, studio.tolerance_percent.units)
     and sizing.is_to_gauge(piece.pot.rib)
-    and sizing.is_open_at_neck(piece.pot, form)
+    and closing.is_open_at_neck(piece.pot, form)
     and is_right_lid(piece.lid, form, piece.pot)
 }
 

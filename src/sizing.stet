@@ -5,10 +5,11 @@
 // known, the rest of the pot makes up the difference, and the templates are drawn to the rounded
 // numbers.
 import ./clay { Clay }
+import ./closing { is_body_closed, is_open_at_neck, is_pot_closed }
 import ./form { Capacity, Form }
 import ./outline { Curve }
 import ./pot { Pot, glazed_capacity }
-import ./profile { Point, Profile, to_microns }
+import ./profile { Profile, to_microns }
 import ./units { Microns, microns_per_mm, nearest_mm, whole }
 
 // A form is scaled no taller or wider than this, once it's fired.
@@ -16,12 +17,6 @@ pub const largest_mm = 2000
 
 // How far the base may move in or out to make up for rounding the mouth.
 const most_lean: Microns = 1000
-
-// A fired and glazed neck that's narrower than this counts as closed.
-const least_neck: Microns = 1000
-
-// Rounding to microns can make a hollow that only widens seem to narrow, by less than this.
-const most_ripple: Microns = 10
 
 pub type Misfit = too_large | closed | out_of_tolerance(closest_microliters: Int)
 
@@ -33,23 +28,6 @@ pub spec fn is_to_capacity(pot: Pot, form: Form, wanted: Capacity, tolerance: In
 
 pub spec fn is_to_gauge(rib: Profile) -> Bool {
   rib.height() % 1000 == 0 and 2 * rib.rim_radius() % 1000 == 0
-}
-
-// No part of a hollow that's under 1 mm wide has a wider part below it, by more than the 0.01 mm
-// that rounding can account for.
-spec fn has_no_narrow_neck(points: [Point]) -> Bool {
-  every at, point in points {
-    every below in 0..at {
-      2 * point.radius >= 1000 or 2 * points[below].radius <= 2 * point.radius + 10
-    }
-  }
-}
-
-pub spec fn is_open_at_neck(pot: Pot, form: Form) -> Bool {
-  opaque
-
-  pot.inside(:fired).hollow(form.glaze_mm.units, form.glaze_mm.units) is some(glazed)
-    and has_no_narrow_neck(glazed.points)
 }
 
 // `tolerance` is in hundredths of a percent.
@@ -64,32 +42,13 @@ pub fn size(form: Form, clay: Clay, wanted: Capacity, tolerance: Int) -> Pot {
   claim if succeeds { is_open_at_neck(result, form) }
 
   pot = closest_pot(form, clay, wanted.units, tolerance)
+  if is_pot_closed(pot, form) { fail Misfit.closed }
   microliters = pot.capacity(form.glaze(), form.headroom())
-  if microliters == 0 or not has_open_neck(pot, form) { fail Misfit.closed }
   if not is_within(microliters, wanted.units, tolerance) {
     fail Misfit.out_of_tolerance(microliters)
   }
 
   pot
-}
-
-// A neck is any part of the hollow that has a wider part below it, so a pointed floor isn't one.
-fn has_open_neck(pot: Pot, form: Form) -> Bool {
-  claim result == is_open_at_neck(pot, form)
-
-  glazed = pot.inside(:fired).hollow(form.glaze(), form.glaze()) else return false
-  var widest = 0
-  for at, point in glazed.points {
-    invariant has_no_narrow_neck(glazed.points[..at])
-    invariant every below in 0..at { 2 * glazed.points[below].radius <= widest }
-    invariant widest == 0 or any below in 0..at { 2 * glazed.points[below].radius == widest }
-
-    width = 2 * point.radius
-    if width < least_neck and widest > width + most_ripple { return false }
-    widest = max(widest, width)
-  }
-
-  true
 }
 
 fn is_within(microliters: Int, wanted: Int, tolerance: Int) -> Bool {
@@ -106,7 +65,7 @@ fn closest_pot(form: Form, clay: Clay, wanted: Int, tolerance: Int) -> Pot {
   exact =
     scale_for(form, curve, wanted, largest) else fail misfit_beyond(form, curve, wanted, largest)
 
-  if is_closed(form, curve.profile(exact, exact)) { fail Misfit.closed }
+  if is_body_closed(curve.profile(exact, exact), form) { fail Misfit.closed }
   rounded = rounded_depth(form, clay, curve, exact)
 
   // It's rounded up if no width would make up for rounding it down.
@@ -195,7 +154,7 @@ fn rounded_depth(form: Form, clay: Clay, curve: Curve, scale: Microns) -> Micron
   exact = clay.upward().resize(scale - form.floor(), :fired, :wet)
   nearest = to_whole_mm(exact)
   body = curve.profile(scale + scale / 100, body_height(form, clay, nearest))
-  if nearest > exact and is_closed(form, body) { nearest - microns_per_mm } else { nearest }
+  if nearest > exact and is_body_closed(body, form) { nearest - microns_per_mm } else { nearest }
 }
 
 fn holds(form: Form, body: Profile, wanted: Int) -> Bool {
@@ -203,21 +162,15 @@ fn holds(form: Form, body: Profile, wanted: Int) -> Bool {
   glazed_capacity(inside, form.glaze(), form.headroom()) >= wanted
 }
 
-fn is_closed(form: Form, body: Profile) -> Bool {
-  is_above_floor = body.height() > form.floor() + form.glaze()
-  glazed = body.hollow(form.wall(), form.floor())?.hollow(form.glaze(), form.glaze())
-  is_above_floor and glazed is none
-}
-
 // Says why a body that's as large as is allowed doesn't hold enough.
 fn misfit_of(form: Form, body: Profile) -> Misfit {
-  if is_closed(form, body) { :closed } else { :too_large }
+  if is_body_closed(body, form) { :closed } else { :too_large }
 }
 
 // Says why a pot that would be over the largest scale is refused. A form that's closed at that
 // scale may be open at the one that's wanted, and past ten times it, it's plainly too large.
 fn misfit_beyond(form: Form, curve: Curve, wanted: Int, largest: Microns) -> Misfit {
-  if not is_closed(form, curve.profile(largest, largest)) { return :too_large }
+  if not is_body_closed(curve.profile(largest, largest), form) { return :too_large }
   scale = scale_for(form, curve, wanted, 10 * largest) else return :too_large
   misfit_of(form, curve.profile(scale, scale))
 }

@@ -1,4 +1,5 @@
 import math { pi }
+import ./closing { has_open_neck }
 import ./form { Glaze, Thickness }
 import ./outline { Diameter, Lines }
 import ./ruler { distance_to, thinnest_wall }
@@ -235,22 +236,6 @@ test "a pot is made just if its glazed neck is 1 mm wide, and is never offered a
 
   inside = pot.inside(:fired)
   expect 2.0 * (nearest_to_axis(inside, 10_000) - F64(form.glaze())) > 990.0
-}
-
-// Takes the fired inside's radius at every 20 mm of its height, under 1 mm of glaze.
-fn is_neck_open(radii: [Microns]) -> Bool {
-  rib = Profile {
-    points: List.filled_by(radii.size, at => Point { radius: radii[at], height: at * 20_000 }),
-  }
-
-  has_open_neck(Pot { clay: clay_losing(0, 0), rib, trimmed: rib }, Shape.beaker.form())
-}
-
-test "a neck of just 1 mm is open, and a narrower floor or well isn't a neck" {
-  expect is_neck_open([30_000, 1500, 1500]) and not is_neck_open([30_000, 1499, 1499])
-  expect not is_neck_open([30_000, 1499, 1499, 50_000])
-  expect is_neck_open([1100, 30_000]) and is_neck_open([1300, 1300, 30_000])
-  expect not is_neck_open([1400, 1300, 30_000])
 }
 
 test "a well that's under 1 mm wide is a neck if it leans in" {
