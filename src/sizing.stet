@@ -4,9 +4,11 @@
 // rounding those would move the capacity by several percent. So each is rounded as soon as it's
 // known, the rest of the pot makes up the difference, and the templates are drawn to the rounded
 // numbers.
+import ./bisection { first_where }
 import ./clay { Clay }
 import ./closing { is_body_closed, is_open_at_neck, is_pot_closed }
 import ./form { Capacity, Form }
+import ./leaning { AtStem, Draft }
 import ./outline { Curve }
 import ./pot { Pot, glazed_capacity }
 import ./profile { Profile, to_microns }
@@ -14,9 +16,6 @@ import ./units { Microns, microns_per_mm, nearest_mm, whole }
 
 // A form is scaled no taller or wider than this, once it's fired.
 pub const largest_mm = 2000
-
-// How far the base may move in or out to make up for rounding the mouth.
-const most_lean: Microns = 1000
 
 pub type Misfit = too_large | closed | out_of_tolerance(closest_microliters: Int)
 
@@ -41,22 +40,40 @@ pub fn size(form: Form, clay: Clay, wanted: Capacity, tolerance: Int) -> Pot {
 
   claim if succeeds { is_open_at_neck(result, form) }
 
-  pot = closest_pot(form, clay, wanted.units, tolerance)
-  if is_pot_closed(pot, form) { fail Misfit.closed }
-  microliters = pot.capacity(form.glaze(), form.headroom())
-  if not is_within(microliters, wanted.units, tolerance) {
-    fail Misfit.out_of_tolerance(microliters)
+  closest = closest_pot(form, clay, wanted, tolerance)
+  if is_pot_closed(closest.pot, form) { fail Misfit.closed }
+  if not closest.is_within { fail Misfit.out_of_tolerance(closest.microliters) }
+  closest.pot
+}
+
+// A pot, what it holds once it's glazed, and whether that's within the tolerance.
+data Attempt { pot: Pot, microliters: Int, is_within: Bool }
+
+fn attempt(draft: Draft, at_stem: AtStem, wanted: Capacity, tolerance: Int) -> Attempt {
+  claim result.is_within == is_to_capacity(result.pot, draft.form, wanted, tolerance)
+  claim result.pot == draft.leaned_to_hold(wanted.units, at_stem)
+
+  pot = draft.leaned_to_hold(wanted.units, at_stem)
+  microliters = pot.capacity(draft.form.glaze(), draft.form.headroom())
+  is_within = (microliters - wanted.units).abs() * whole <= wanted.units * tolerance
+  Attempt { pot, microliters, is_within }
+}
+
+// A thin stem or a point stops the lean, unless that costs the pot its tolerance or is cut anyway.
+fn closest_pot(form: Form, clay: Clay, wanted: Capacity, tolerance: Int) -> Attempt {
+  claim if succeeds { result.pot.clay == clay and is_to_gauge(result.pot.rib) }
+  claim if succeeds {
+    result.is_within == is_to_capacity(result.pot, form, wanted, tolerance)
   }
 
-  pot
+  draft = draft_for(form, clay, wanted.units)
+  stopped = attempt(draft, :stop, wanted, tolerance)
+  if stopped.is_within and stopped.pot.trimmed.is_open() { return stopped }
+  attempt(draft, :lean_on, wanted, tolerance)
 }
 
-fn is_within(microliters: Int, wanted: Int, tolerance: Int) -> Bool {
-  (microliters - wanted).abs() * whole <= wanted * tolerance
-}
-
-fn closest_pot(form: Form, clay: Clay, wanted: Int, tolerance: Int) -> Pot {
-  claim if succeeds { result.clay == clay and is_to_gauge(result.rib) }
+fn draft_for(form: Form, clay: Clay, wanted: Int) -> Draft {
+  from form, clay
 
   curve = Curve.through(form.outline, form.lines)
 
@@ -83,56 +100,8 @@ fn closest_pot(form: Form, clay: Clay, wanted: Int, tolerance: Int) -> Pot {
 
   // The stretch only undoes a micron of rounding, since the body was made for this depth.
   rib = inside.resized(clay, :fired, :wet).stretched_to(depth)
-  draft = Draft { body, rib, at_rim: to_whole_mm(2 * rib.rim_radius()) / 2 - rib.rim_radius() }
-
-  // Lean the wall to make up for that. If no lean is enough, the most comes closest.
-  lean = first_where(-most_lean, most_lean, at_base => {
-    pot = draft.leaned(form, clay, at_base)
-    pot.trimmed.is_open() and pot.capacity(form.glaze(), form.headroom()) >= wanted
-  })
-
-  pot = draft.leaned(form, clay, lean else most_lean)
-  microliters = pot.capacity(form.glaze(), form.headroom())
-  if pot.trimmed.is_open() and is_within(microliters, wanted, tolerance) { return pot }
-
-  // A thin stem or a point may have stopped the lean short.
-  draft.leaned_over_stem(form, clay, wanted)
-}
-
-// A fired body, its wet inside, and how far its wet rim has to move to meet the gauge.
-data Draft { body: Profile, rib: Profile, at_rim: Microns }
-
-// Leans the inside and the outside together, which all but keeps the wall's thickness.
-fn Draft.leaned(self, form: Form, clay: Clay, at_base: Microns) -> Pot {
-  claim result.clay == clay
-  claim result.rib.height() == @rib.height()
-    and result.rib.rim_radius() == @rib.rim_radius() + @at_rim
-
-  at_floor = at_base + (@at_rim - at_base) * form.floor() / @body.height()
-  across = clay.across()
-  body = @body.leaned(across.resize(at_base, :wet, :fired), across.resize(@at_rim, :wet, :fired))
-  Pot {
-    clay,
-    rib: @rib.leaned(at_floor, @at_rim),
-    trimmed: body.on_foot(form.foot()).resized(clay, :fired, :trimming),
-  }
-}
-
-// Leans the wall as far as the capacity needs. Where that would cut through the solid clay below
-// the floor, it's left as wide as the body is drawn at its narrowest.
-fn Draft.leaned_over_stem(self, form: Form, clay: Clay, wanted: Int) -> Pot {
-  claim result.clay == clay
-  claim result.rib.height() == @rib.height()
-    and result.rib.rim_radius() == @rib.rim_radius() + @at_rim
-
-  lean = first_where(-most_lean, most_lean, at_base => {
-    @leaned(form, clay, at_base).capacity(form.glaze(), form.headroom()) >= wanted
-  })
-
-  pot = @leaned(form, clay, lean else most_lean)
-  floor = clay.upward().resize(form.foot() + form.floor(), :fired, :trimming)
-  stem = clay.across().resize(max(@body.narrowest_radius(), 1), :fired, :trimming)
-  Pot { ..pot, trimmed: pot.trimmed.widened_below(floor, stem) }
+  at_rim = to_whole_mm(2 * rib.rim_radius()) / 2 - rib.rim_radius()
+  Draft { form, clay, body, rib, at_rim }
 }
 
 // Returns the size that's wanted, or none if that's above a limit. The form may be closed there. A
@@ -182,16 +151,3 @@ fn body_height(form: Form, clay: Clay, depth: Microns) -> Microns {
 
 // A gauge can't be set to less than a millimeter.
 fn to_whole_mm(length: Microns) -> Microns { max(nearest_mm(length), 1) * microns_per_mm }
-
-// Finds by bisection the first number from low to high that's enough, or none if high isn't.
-fn first_where(low: Int, high: Int, is_enough: fn(Int) -> Bool) -> Int? {
-  if not is_enough(high) { return none }
-
-  var from = low, to = high
-  while from < to {
-    middle = from + (to - from) / 2
-    if is_enough(middle) { to = middle } else { from = middle + 1 }
-  }
-
-  to
-}

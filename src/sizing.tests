@@ -158,7 +158,7 @@ test "a stem or a point is made if it's open at the size that's wanted, and else
   wanted = room_in(form, body)
   if nearest_to_axis(body, form.floor()) > F64(form.wall() + form.glaze()) {
     // A well in the stem is a neck if it's under 1 mm wide and leans in.
-    drawn = closest_pot(form, plain_clay, wanted.units, 200)
+    drawn = closest_pot(form, plain_clay, wanted, 200).pot
     if form.floor() < scale * 35 / 100 and not has_open_neck(drawn, form) {
       expect nearest_to_axis(drawn.inside(:fired), form.glaze()) < F64(form.glaze() + 510)
       expect size(form, plain_clay, wanted, 200) fails :closed
