@@ -1,26 +1,32 @@
 // Decides whether bowls nest. Each is cut into thin level slices, and each slice is given the worst
 // radius that's in it, so no height goes unchecked.
+//
+// A bowl has two places in the next one, and both are needed:
+// - Its lowest seat is the lowest slice in which it might stand. A bowl that stands higher has more
+//   room, so the gap is judged there.
+// - Its resting height is where it really stops, which resting.stet works out. Rims, going halfway
+//   in and a stack's height are judged there, since a lower place would flatter them.
 import ./form { Form }
 import ./pot { Pot }
-import ./resting { Stance, lift }
+import ./resting { Stance, resting_height }
 import ./units { Microns, nearest_mm }
 
 pub const slice_height: Microns = 20
 
-// A fired and glazed bowl. Both lists run from the table to the top of the glaze on the rim.
-//
-// A bowl that stands higher has more room, so the slices have it stand as low as it might. That's
-// only safe for the gap. Rims, going halfway in and a stack's height go by where it really rests.
+// A fired and glazed bowl.
 pub data Bowl {
-  outside: List<Microns>,  // The widest radius in each slice.
-  inside: List<Microns>,   // The narrowest radius in each slice, which is 0 in the floor.
-  foot_radius: Microns,    // A little less than the real one.
-  foot_slices: Size,       // How many slices have nothing but the bare foot ring.
-  floor_slices: Size,      // How many slices are wholly in the floor and its glaze.
-  rim_height: Microns,     // From the table to the bare rim.
-  glaze_bottom: Microns,   // From the table to the lowest of the body's glaze.
-  glaze_top: Microns,      // From the table to the top of the glaze on the rim.
+  // These give its lowest seat and the gap. Both lists run from the table to the top of the glaze.
+  outside: List<Microns>,      // The widest radius in each slice.
+  inside: List<Microns>,       // The narrowest radius in each slice, which is 0 in the floor.
+  least_foot_radius: Microns,  // A little less than the real one, so that it stops no higher.
+  foot_slices: Size,           // How many slices have nothing but the bare foot ring.
+  floor_slices: Size,          // How many slices are wholly in the floor and its glaze.
+
+  // These give its resting height, and what's judged there.
   stance: Stance,
+  rim_height: Microns,    // From the table to the bare rim.
+  glaze_bottom: Microns,  // From the table to the lowest of the body's glaze.
+  glaze_top: Microns,     // From the table to the top of the glaze on the rim.
 }
 
 pub fn Bowl.of(form: Form, pot: Pot) -> Bowl {
@@ -54,13 +60,13 @@ pub fn Bowl.of(form: Form, pot: Pot) -> Bowl {
       at => inside.coat_radius(form.glaze() + at * slice_height + half, coat, :inward),
     ),
     // That thicker coat mustn't stop a foot which would slide on down a steep wall.
-    foot_radius: outside.base_radius() - slice_height,
+    least_foot_radius: outside.base_radius() - slice_height,
     foot_slices: glaze_bottom / slice_height,
     floor_slices,
+    stance: Stance.of(form, pot),
     rim_height: outside.height(),
     glaze_bottom,
     glaze_top,
-    stance: Stance.of(form, pot),
   }
 }
 
@@ -73,13 +79,13 @@ spec fn passes(radius: Int, bowl: Bowl, slice: Int) -> Bool {
 
 // The small bowl's foot passes every slice of the large one above this one. It stops somewhere in
 // this one, or else on the floor below it.
-spec fn rests(small: Bowl, large: Bowl, seat: Int) -> Bool {
+spec fn is_lowest_seat(small: Bowl, large: Bowl, seat: Int) -> Bool {
   seat >= large.floor_slices
-    and passes(small.foot_radius, large, seat + 1)
-    and (seat == large.floor_slices or not passes(small.foot_radius, large, seat))
+    and passes(small.least_foot_radius, large, seat + 1)
+    and (seat == large.floor_slices or not passes(small.least_foot_radius, large, seat))
 }
 
-// Above its foot, the small bowl keeps this gap at every height, where it stands and on its way in.
+// Above its foot, the small bowl keeps this gap at every height, at this seat and on its way in.
 spec fn clears(small: Bowl, large: Bowl, seat: Int, gap: Int) -> Bool {
   every at, radius in small.outside {
     if at >= small.foot_slices { passes(radius + gap, large, seat + at) }
@@ -98,25 +104,28 @@ fn Bowl.openings(self) -> List<Microns> {
   openings
 }
 
-// Returns the lowest slice of the large bowl in which the small one's foot might come to rest.
-fn seat(small: Bowl, large: Bowl) -> Size {
-  claim rests(small, large, result)
+// Returns the lowest slice of the large bowl in which the small one's foot might stand.
+fn lowest_seat(small: Bowl, large: Bowl) -> Size {
+  claim is_lowest_seat(small, large, result)
 
-  too_narrow = large.inside.find_last_where(room => room < small.foot_radius) else 0
+  too_narrow = large.inside.find_last_where(room => room < small.least_foot_radius) else 0
   max(too_narrow, large.floor_slices)
 }
 
 // Returns the lowest slice above the table at which each bowl might stand, in the one before it.
-fn levels(bowls: [Bowl]) -> List<Size> {
+fn lowest_levels(bowls: [Bowl]) -> List<Size> {
   claim result.size == bowls.size
-  claim every i in 1..bowls.size { rests(bowls[i], bowls[i - 1], result[i] - result[i - 1]) }
+  claim every i in 1..bowls.size {
+    is_lowest_seat(bowls[i], bowls[i - 1], result[i] - result[i - 1])
+  }
+
   claim every i in 0..bowls.size {
     every j in 0..i { result[j] <= result[i] }
   }
 
   var found = List<Size>()
   for i, bowl in bowls {
-    found.push(if i == 0 { 0 } else { found[i - 1] + seat(bowl, bowls[i - 1]) })
+    found.push(if i == 0 { 0 } else { found[i - 1] + lowest_seat(bowl, bowls[i - 1]) })
   }
 
   found
@@ -146,14 +155,15 @@ fn pinch(small: Bowl, large: Bowl, seat: Size) -> Pinch? {
 
 // A bowl with more than half of its body above the next one's rim is on that bowl, and not in it.
 spec fn is_perched(small: Bowl, large: Bowl) -> Bool {
-  above_rim = lift(small.stance, large.stance) + small.glaze_top - large.glaze_top
+  above_rim = resting_height(small.stance, large.stance) + small.glaze_top - large.glaze_top
   2 * above_rim > small.glaze_top - small.glaze_bottom
 }
 
 fn goes_halfway_in(small: Bowl, large: Bowl) -> Bool {
   claim result == not is_perched(small, large)
 
-  2 * (large.glaze_top - lift(small.stance, large.stance)) >= small.glaze_bottom + small.glaze_top
+  2 * (large.glaze_top - resting_height(small.stance, large.stance))
+    >= small.glaze_bottom + small.glaze_top
 }
 
 // `inner` and `outer` are positions in the list of bowls.
@@ -177,12 +187,12 @@ pub fn Verdict.fault(self, names: [Text]) -> Text? {
   }
 }
 
-// When each bowl stands in the one before it, every bowl clears every larger one.
+// With each bowl at its lowest seat in the one before it, every bowl clears every larger one.
 spec fn all_clear(bowls: [Bowl], gap: Int) -> Bool {
-  at = levels(bowls)
-  at.size == bowls.size and every inner in 0..bowls.size {
+  lowest = lowest_levels(bowls)
+  lowest.size == bowls.size and every inner in 0..bowls.size {
     every outer in 0..inner {
-      clears(bowls[inner], bowls[outer], at[inner] - at[outer], gap)
+      clears(bowls[inner], bowls[outer], lowest[inner] - lowest[outer], gap)
     }
   }
 }
@@ -194,12 +204,12 @@ pub spec fn is_nesting_set(bowls: [Bowl], gap: Int) -> Bool {
 
 // A set is only turned down for a fault that it has.
 pub spec fn Verdict.is_true_of(self, bowls: [Bowl], gap: Int) -> Bool {
-  at = levels(bowls)
-  at.size == bowls.size and match self {
+  lowest = lowest_levels(bowls)
+  lowest.size == bowls.size and match self {
     :nests(_) => is_nesting_set(bowls, gap)
     :too_close(inner, outer, _) => {
       outer < inner < bowls.size
-        and not clears(bowls[inner], bowls[outer], at[inner] - at[outer], gap)
+        and not clears(bowls[inner], bowls[outer], lowest[inner] - lowest[outer], gap)
     }
     :perched(inner) => 0 < inner < bowls.size and is_perched(bowls[inner], bowls[inner - 1])
   }
@@ -210,16 +220,16 @@ pub fn judge(bowls: [Bowl], gap: Microns) -> Verdict {
   claim result.is_true_of(bowls, gap)
   claim (result is :nests(_)) == is_nesting_set(bowls, gap)
 
-  stack = levels(bowls)
+  lowest = lowest_levels(bowls)
   for inner, bowl in bowls {
     invariant every i in 0..inner {
-      every j in 0..i { clears(bowls[i], bowls[j], stack[i] - stack[j], gap) }
+      every j in 0..i { clears(bowls[i], bowls[j], lowest[i] - lowest[j], gap) }
     }
 
     if inner > 0 and not goes_halfway_in(bowl, bowls[inner - 1]) { return :perched(inner) }
 
     for outer in reverse 0..inner {
-      if pinch(bowl, bowls[outer], stack[inner] - stack[outer]) is some(closest)
+      if pinch(bowl, bowls[outer], lowest[inner] - lowest[outer]) is some(closest)
           and closest.gap < gap {
         return :too_close(inner, outer, closest)
       }
@@ -230,19 +240,19 @@ pub fn judge(bowls: [Bowl], gap: Microns) -> Verdict {
 }
 
 fn stack_height(bowls: [Bowl]) -> Microns {
-  var level = 0, top = 0
+  var resting = 0, top = 0
   for at, bowl in bowls {
-    if at > 0 { level += lift(bowl.stance, bowls[at - 1].stance) }
-    top = max(top, level + bowl.outside.size * slice_height)
+    if at > 0 { resting += resting_height(bowl.stance, bowls[at - 1].stance) }
+    top = max(top, resting + bowl.outside.size * slice_height)
   }
 
   top
 }
 
-// With each bowl where it comes to rest, no rim is more than this above the one before.
+// With each bowl at its resting height, no rim is more than this above the one before.
 pub spec fn keeps_rims(bowls: [Bowl], limit: Int) -> Bool {
   every i in 1..bowls.size {
-    lift(bowls[i].stance, bowls[i - 1].stance) + bowls[i].rim_height
+    resting_height(bowls[i].stance, bowls[i - 1].stance) + bowls[i].rim_height
       <= bowls[i - 1].rim_height + limit
   }
 }
@@ -256,7 +266,7 @@ pub fn high_rim(bowls: [Bowl], limit: Microns) -> HighRim? {
 
   for inner in 1..bowls.size {
     (small, large) = (bowls[inner], bowls[inner - 1])
-    rise = lift(small.stance, large.stance) + small.rim_height - large.rim_height
+    rise = resting_height(small.stance, large.stance) + small.rim_height - large.rim_height
     if rise > limit { return HighRim { inner, rise } }
   }
 

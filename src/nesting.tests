@@ -37,12 +37,17 @@ test "a bowl that won't go in isn't nested, though nothing touches above its foo
 }
 
 // Returns a bowl with these slices, the first of which is its floor. Any foot reaches that floor.
-fn sliced(outside: [Microns], inside: [Microns], foot_radius: Microns, foot_slices: Size) -> Bowl {
+fn sliced(
+  outside: [Microns],
+  inside: [Microns],
+  least_foot_radius: Microns,
+  foot_slices: Size,
+) -> Bowl {
   top = outside.size * slice_height
   Bowl {
     outside,
     inside,
-    foot_radius,
+    least_foot_radius,
     foot_slices,
     floor_slices: 1,
     rim_height: top,
@@ -131,7 +136,7 @@ fn places_on(surface: Profile, lift: Microns) -> List<(F64, F64)> {
   places
 }
 
-// This uses neither the slices nor the coats, apart from where the foot rests.
+// This uses neither the slices nor the coats, apart from the lowest seat.
 test "in a nesting pair, the two clays are always further apart than their glazes" (
   shape: Shape,
   step: u8,
@@ -144,7 +149,7 @@ test "in a nesting pair, the two clays are always further apart than their glaze
   bowls = [Bowl.of(form, large), Bowl.of(form, small)]
   if judge(bowls, 100) is not :nests(_) { return }
 
-  level = levels(bowls)[1] * slice_height
+  level = lowest_levels(bowls)[1] * slice_height
   hollow = places_on(large.inside(:fired), form.floor() + form.foot())
   body =
     places_on(small.outside(:fired), level).filter(place => place.1 >= F64(level + form.foot()))
@@ -213,5 +218,5 @@ test "each slice has the worst radius that's in it, whatever the outline, the fo
   floor = outside.height() - inside.height() + form.glaze()
   expect floor - 20 < bowl.floor_slices * 20 <= floor
   expect bowl.inside[..bowl.floor_slices].all(radius => radius == 0)
-  expect 10 < outside.points[0].radius - bowl.foot_radius <= 20
+  expect 10 < outside.points[0].radius - bowl.least_foot_radius <= 20
 }

@@ -1,4 +1,5 @@
-// Works out where one bowl's foot comes to rest in another.
+// Works out where one bowl's foot really comes to rest in another. nesting.stet has the bowl's
+// other place, its lowest seat, and says what each is for.
 //
 // In a well that's all but upright, a micron of radius is worth a millimeter or more of height. So
 // the templates are shrunk in nanometers here.
@@ -38,7 +39,7 @@ pub fn Stance.of(form: Form, pot: Pot) -> Stance {
 
 // Lowers the small bowl until its foot meets the large one's glaze, on the wall or on the floor.
 // Returns how far that foot is above the large one's, rounded up.
-pub fn lift(small: Stance, large: Stance) -> Microns {
+pub fn resting_height(small: Stance, large: Stance) -> Microns {
   (foot, glaze) = (F64(small.foot_radius), F64(large.glaze * nanometers_per_micron))
   points = large.inside.points
   var highest = glaze
