@@ -53,7 +53,7 @@ fn sliced(
     rim_height: top,
     glaze_bottom: foot_slices * slice_height,
     glaze_top: top,
-    stance: Stance { foot_radius: 0, inside: cylinder(1, 1), floor: slice_height, glaze: 0 },
+    stance: Stance { foot_radius: 0, inside: [], floor: slice_height * 1000, glaze: 0 },
   }
 }
 

@@ -1,13 +1,11 @@
 // Takes the radius and the height, in millimeters, of each point of an inside that's 10 mm up.
 fn resting_height_in(points: [(Int, Int)], glaze: Microns, foot_radius: Nanometers) -> Microns {
-  inside = Profile {
-    points: points.map(((radius, height)) => Point {
-      radius: radius * 1_000_000,
-      height: height * 1_000_000,
-    }),
-  }
+  inside = points.map(((radius, height)) => FinePoint {
+    radius: radius * 1_000_000,
+    height: height * 1_000_000,
+  })
 
-  bowl = Stance { foot_radius, inside, floor: 10_000, glaze }
+  bowl = Stance { foot_radius, inside, floor: 10_000_000, glaze: glaze * 1000 }
   resting_height(bowl, bowl)
 }
 
