@@ -5,12 +5,11 @@ import ./form { Capacity, Form }
 import ./pot { Pot }
 import ./sizing
 import ./studio { Mistake, Studio }
+import ./units { ExactMl, figure }
 
 pub fn piece_name(form: Form, clay: Clay, wanted: Capacity) -> Text {
-  "{form.name}, {wanted.text().without_trailing_zeros()} ml, in {clay.name}"
+  "{form.name}, {figure(wanted)} ml, in {clay.name}"
 }
-
-type ExactMl = Decimal(3)
 
 pub fn sized(studio: Studio, form: Form, clay: Clay, wanted: Capacity) -> Pot {
   claim if succeeds {
@@ -28,8 +27,8 @@ pub fn sized(studio: Studio, form: Form, clay: Clay, wanted: Capacity) -> Pot {
       }
       :out_of_tolerance(closest) => {
         // To a tenth, a near miss would seem to be within the tolerance.
-        held = ExactMl.units(closest).text().without_trailing_zeros()
-        tolerance = studio.tolerance_percent.text().without_trailing_zeros()
+        held = figure(ExactMl.units(closest))
+        tolerance = figure(studio.tolerance_percent)
         "with this wall and glaze, the closest pot holds {held} ml, which isn't within {tolerance}%"
       }
     }

@@ -4,6 +4,7 @@ import ./form { BowlCount, Capacity, Form, Nest, most_steps }
 import ./making { sized }
 import ./nesting { Bowl }
 import ./studio { Mistake, Studio }
+import ./units { ExactMm, figure }
 
 // A form that has `nest`, with the clays that it's made in.
 data Order { studio: Studio, form: Form, nest: Nest, clays: List<Clay> }
@@ -294,21 +295,19 @@ pub fn bowl_for(studio: Studio, form: Form, clay: Clay, wanted: Capacity) -> Bow
 fn Order.misfit_in(self, bowls: [Bowl], capacities: [Capacity]) -> Text? {
   claim (result is none) == is_as_asked(bowls, @studio, @nest)
 
-  names = capacities.map(wanted => "the {wanted.text().without_trailing_zeros()} ml bowl")
+  names = capacities.map(wanted => "the {figure(wanted)} ml bowl")
   if nesting.judge(bowls, @studio.nesting_gap_mm.units).fault(names) is some(why) { return why }
 
   limit = try @nest.above_rim_mm
   high = try nesting.high_rim(bowls, limit.units)
 
   // To the nearest millimeter, a near miss would seem to be within the limit.
-  rise = ExactMm.units(high.rise).text().without_trailing_zeros()
-  allowed = limit.text().without_trailing_zeros()
+  rise = figure(ExactMm.units(high.rise))
+  allowed = figure(limit)
   "the rim of {names[high.inner]} stands {rise} mm above that of {names[high.inner - 1]}, and above_rim_mm is {allowed}"
 }
 
-type ExactMm = Decimal(3)
-
 // Writes capacities so that they can be copied into the studio's file.
 pub fn in_words(capacities: [Capacity]) -> Text {
-  "{capacities.map(each => each.text().without_trailing_zeros()).join(", ")} ml"
+  "{capacities.map(each => figure(each)).join(", ")} ml"
 }

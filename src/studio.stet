@@ -4,7 +4,7 @@ import scan
 import unicode
 import ./clay { Clay }
 import ./form { Form, most_steps }
-import ./units { Percent }
+import ./units { Percent, figure }
 import ./weighing { ScaleStep, Weighing }
 
 pub type Tolerance = Percent where 0.01 <= it <= 50
@@ -88,7 +88,7 @@ fn refuse_repeats_in(form: Form) {
 fn refuse_small_step(form: Form) {
   nest = form.nest else return
   listed = form.capacities_ml.first_where(each => each.units > most_steps * nest.step()) else return
-  size = listed.text().without_trailing_zeros()
+  size = figure(listed)
   fail Mistake {
     message: "{form.name}: {size} ml is more than {most_steps.with_commas()} steps of {nest.step_ml} ml: raise step_ml",
   }

@@ -3,7 +3,7 @@
 import markup
 import ./pot { Pot }
 import ./profile { Point, Profile }
-import ./units { Microns, WholeMm, microns_per_mm }
+import ./units { ExactMm, Microns, WholeMm, microns_per_mm }
 
 // A pot is trimmed with its rim on the wheel, so that template can have a heel of card beyond the
 // base. Without one, it would taper to nothing at the crown of a lid.
@@ -134,7 +134,5 @@ fn picture(window: Window, area: Window, shape: Html) -> Html {
     </svg>
     """
 }
-
-type ExactMm = Decimal(3)
 
 fn mm(length: Microns) -> Text { ExactMm.units(length).text() }

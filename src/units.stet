@@ -10,6 +10,10 @@ pub const whole = 10_000
 
 pub type Percent = Decimal(2)
 
+// These have microns and microliters as their `units`.
+pub type ExactMm = Decimal(3)
+pub type ExactMl = Decimal(3)
+
 pub type Name = Text where is_name(it), "can't be blank or have control characters"
 
 fn is_name(text: Str) -> Bool {
@@ -22,6 +26,11 @@ pub fn nearest_mm(length: Microns) -> WholeMm {
 
   (length + microns_per_mm / 2).floor_div(microns_per_mm)
 }
+
+// Writes a number as the master would in the studio's file, with no zeros at the end.
+pub fn figure<D: Decimal>(number: D) -> Text { number.text().without_trailing_zeros() }
+
+expect figure(ExactMl.units(300_000)) == "300" and figure(Percent.units(290)) == "2.9"
 
 // Writes microliters as milliliters, to a tenth.
 pub fn milliliters(microliters: Int) -> Text {
