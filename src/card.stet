@@ -4,12 +4,12 @@ import ./clay { Clay, Stage }
 import ./form { Form }
 import ./lid { Calipers, Lid }
 import ./lip
-import ./making { piece_name }
 import ./outline
 import ./plan { Piece }
 import ./pot { Pot }
 import ./units { Microns, WholeMm, milliliters, nearest_mm }
 import ./weighing { Weighing }
+import ./wording { piece_name }
 
 pub data Row { label: Text, wet: WholeMm, trimming: WholeMm, fired: WholeMm }
 

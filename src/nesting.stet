@@ -9,7 +9,7 @@
 import ./form { Form }
 import ./pot { Pot }
 import ./resting { Stance, resting_height }
-import ./units { Microns, nearest_mm }
+import ./units { Microns }
 
 pub const slice_height: Microns = 20
 
@@ -171,21 +171,6 @@ pub type Verdict =
   | nests(height: Microns)
   | too_close(inner: Size, outer: Size, Pinch)
   | perched(inner: Size)
-
-// Says why the bowls don't nest, given a name for each. Returns none if they do.
-pub fn Verdict.fault(self, names: [Text]) -> Text? {
-  claim (result is none) == (self is :nests(_))
-
-  match self {
-    :nests(_) => none
-    :too_close(inner, outer, closest) => {
-      fault = if closest.gap <= 0 { "runs into" } else { "comes too close to" }
-      height = nearest_mm(closest.slice * slice_height)
-      "{height} mm above its base, {names[inner]} {fault} {names[outer]}"
-    }
-    :perched(inner) => "{names[inner]} goes less than halfway into {names[inner - 1]}"
-  }
-}
 
 // With each bowl at its lowest seat in the one before it, every bowl clears every larger one.
 spec fn all_clear(bowls: [Bowl], gap: Int) -> Bool {

@@ -3,13 +3,13 @@ import ./clay { Clay }
 import ./closing
 import ./form { Capacity, Form }
 import ./lid { Lid }
-import ./making { piece_name, sized }
+import ./making { sized }
 import ./nesting { Bowl, Verdict }
 import ./pot { Pot }
 import ./search
 import ./sizing
 import ./studio { Mistake, Studio }
-import ./units { nearest_mm }
+import ./wording
 
 pub data Piece { number: Int, wanted: Capacity, pot: Pot, lid: Lid? = none }
 
@@ -168,46 +168,30 @@ fn bowls_of(form: Form, pieces: [Piece]) -> List<Bowl> {
   pieces.map(piece => Bowl.of(form, piece.pot))
 }
 
-pub fn PotSet.title(self) -> Text { "{@form.name} in {@clay.name}" }
-
-// Returns the lines that go under a set's title.
-pub fn PotSet.notes(self) -> List<Text> {
-  var notes = List<Text>()
-  if @nesting_note() is some(note) { notes.push(note) }
-  if @form.nest is not none {
-    found = @pieces.map(piece => piece.wanted).filter(wanted => not @form.capacities_ml.has(wanted))
-    notes.push("Found to nest: {search.in_words(found)}.")
-  }
-
-  notes
-}
-
-fn PotSet.nesting_note(self) -> Text? {
-  // These words are said of a set that was judged to nest, and of no other.
-  claim (result is some(note) and note.starts_with("A nesting set"))
-    == (@verdict is some(:nests(_)))
-
-  verdict = try @verdict
-  if verdict is :nests(height) {
-    return "A nesting set: the glazed bowls clear each other, and stack {nearest_mm(height)} mm high."
-  }
-
-  "These bowls don't nest: {try verdict.fault(@pieces.map(piece => "No. {piece.number}"))}."
-}
-
 fn lid_for(form: Form, pot: Pot, wanted: Capacity) -> Lid? {
   claim if succeeds { is_right_lid(result, form, pot) }
 
   if form.kind is not :jar { return none }
   lid.fit(form, pot) catch misfit {
-    reason = match misfit {
-      :jar_too_shallow => "the jar is too shallow for its lid's flange"
-      :mouth_too_narrow => "the mouth is too narrow for a flange as thick as the wall"
-      :too_loose => {
-        "its lid could slide off the mouth: try a longer or shorter flange, less play or more overhang"
-      }
-    }
-
-    fail Mistake { message: "{piece_name(form, pot.clay, wanted)}: {reason}" }
+    jar = wording.piece_name(form, pot.clay, wanted)
+    fail Mistake { message: wording.lid_refusal(jar, misfit) }
   }
+}
+
+pub fn PotSet.title(self) -> Text { wording.set_name(@form, @clay) }
+
+// Returns the lines that go under a set's title.
+pub fn PotSet.notes(self) -> List<Text> {
+  // The words are chosen by this set's own verdict.
+  claim (any note in result { note.starts_with("A nesting set") }) == (@verdict is some(:nests(_)))
+
+  var notes = List<Text>()
+  numbers = @pieces.map(piece => piece.number)
+  if wording.nesting_note(@verdict, numbers) is some(note) { notes.push(note) }
+  if @form.nest is not none {
+    found = @pieces.map(piece => piece.wanted).filter(wanted => not @form.capacities_ml.has(wanted))
+    notes.push(wording.found_note(found))
+  }
+
+  notes
 }

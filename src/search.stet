@@ -4,7 +4,7 @@ import ./form { BowlCount, Capacity, Form, Nest, most_steps }
 import ./making { sized }
 import ./nesting { Bowl }
 import ./studio { Mistake, Studio }
-import ./units { ExactMm, figure }
+import ./wording
 
 // A form that has `nest`, with the clays that it's made in.
 data Order { studio: Studio, form: Form, nest: Nest, clays: List<Clay> }
@@ -166,9 +166,8 @@ fn Order.start(self, listed: [Capacity]) -> Chosen {
   stacks = @clays.map(clay => @stack_in(clay, listed))
   for at, bowls in stacks {
     if @misfit_in(bowls, listed) is some(why) {
-      fail Mistake {
-        message: "{@form.name} in {@clays[at].name}: the listed bowls don't fit together: {why}",
-      }
+      set = wording.set_name(@form, @clays[at])
+      fail Mistake { message: wording.listed_bowls_refusal(set, why) }
     }
   }
 
@@ -195,10 +194,7 @@ fn Order.grown(self, start: Chosen, side: Side, count: BowlCount) -> Chosen {
 
     chosen = @with_closest(chosen, side) else {
       found = chosen.capacities.filter(each => not start.capacities.has(each))
-      sizes: Text = if found.is_empty() { "" } else { ": {in_words(found)}" }
-      fail Mistake {
-        message: "{@form.name}: found only {found.size} of {count} {side.name}{sizes}",
-      }
+      fail Mistake { message: wording.too_few_refusal(@form, side.name, count, found) }
     }
   }
 
@@ -295,19 +291,10 @@ pub fn bowl_for(studio: Studio, form: Form, clay: Clay, wanted: Capacity) -> Bow
 fn Order.misfit_in(self, bowls: [Bowl], capacities: [Capacity]) -> Text? {
   claim (result is none) == is_as_asked(bowls, @studio, @nest)
 
-  names = capacities.map(wanted => "the {figure(wanted)} ml bowl")
-  if nesting.judge(bowls, @studio.nesting_gap_mm.units).fault(names) is some(why) { return why }
+  names = capacities.map(wanted => wording.bowl_name(wanted))
+  verdict = nesting.judge(bowls, @studio.nesting_gap_mm.units)
+  if wording.nesting_fault(verdict, names) is some(why) { return why }
 
   limit = try @nest.above_rim_mm
-  high = try nesting.high_rim(bowls, limit.units)
-
-  // To the nearest millimeter, a near miss would seem to be within the limit.
-  rise = figure(ExactMm.units(high.rise))
-  allowed = figure(limit)
-  "the rim of {names[high.inner]} stands {rise} mm above that of {names[high.inner - 1]}, and above_rim_mm is {allowed}"
-}
-
-// Writes capacities so that they can be copied into the studio's file.
-pub fn in_words(capacities: [Capacity]) -> Text {
-  "{capacities.map(each => figure(each)).join(", ")} ml"
+  wording.rim_fault(try nesting.high_rim(bowls, limit.units), limit, names)
 }

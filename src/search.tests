@@ -12,7 +12,7 @@ fn bowl_studio(clays: ClayNames, listed: List<Capacity>, nest: Nest) -> Studio {
 
 // Returns the capacities of a studio's first form, or the reason that it's refused.
 fn outcome_in(given: Studio) -> Text {
-  in_words(capacities_of(given, given.forms[0])) catch mistake { mistake.message }
+  wording.capacity_list(capacities_of(given, given.forms[0])) catch mistake { mistake.message }
 }
 
 fn outcome(clays: ClayNames, listed: List<Capacity>, nest: Nest) -> Text {
