@@ -15,6 +15,9 @@ pub type LidMisfit = jar_too_shallow | mouth_too_narrow | too_loose
 
 const dome_steps = 24
 
+// A gauge can't be set to a flange's bore if it fires to less than this.
+const least_bore: Microns = 1000
+
 // A lid is loose if it shifts by more than this, on top of its play on both sides.
 const most_extra_shift: Microns = 2000
 
@@ -125,36 +128,55 @@ pub fn fit(form: Form, jar: Pot) -> Lid {
   // Even when it's fired, the flange's bore is wide enough for a gauge.
   claim if succeeds { 2 * result.pot.inside(:fired).rim_radius() >= 1000 }
 
-  inside = jar.inside(:fired)
-  margin = 2 * form.glaze() + form.lid_style().play_mm.units
-
-  // The flange keeps its margin below it too, even if the card rounds its depth up.
-  reach = form.lid_style().flange_mm.units + margin + microns_per_mm
-  if reach >= inside.height() { fail LidMisfit.jar_too_shallow }
-
-  across = jar.clay.across()
-  room = 2 * (narrowest_above(inside, inside.height() - reach).down - margin)
-  flange = Calipers.within(room, across)
-  prove admits(inside, inside.height() - reach, flange.widest(across) + 2 * margin)
-
-  rim = max(jar.outside(:fired).rim_radius(), inside.rim_radius() + form.wall())
-  span = 2 * (rim + form.lid_style().overhang_mm.units)
-  cover = Calipers.beyond(span, across)
+  widest_flange = flange_limit(form, jar) else fail LidMisfit.jar_too_shallow
+  narrowest_cover = cover_limit(form, jar)
+  flange = Calipers.within(widest_flange, jar.clay.across())
+  cover = Calipers.beyond(narrowest_cover, jar.clay.across())
 
   trimmed = trimming_outline(form, jar.clay, flange.trimming, cover.trimming)
-  hollow = trimmed.resized(jar.clay, :trimming, :fired).hollow(form.wall(), form.wall())
-    else fail LidMisfit.mouth_too_narrow
-
-  // The flange is sized to a little more of the mouth than it reaches, so it's loose if the mouth
-  // narrows there. Rounding can take a millimeter off its width, and half of one off its depth.
-  level = inside.height() - form.lid_style().flange_mm.units + microns_per_mm / 2
-  looseness = 2 * (narrowest_above(inside, level).down + 1) - (room - microns_per_mm)
-  if looseness > span + 4 * form.glaze() - 2 * inside.rim_radius() { fail LidMisfit.too_loose }
-
-  rib = without_undercut(hollow).resized(jar.clay, :fired, :wet)
+  rib = rib_for(form, jar.clay, trimmed) else fail LidMisfit.mouth_too_narrow
   pot = Pot { clay: jar.clay, rib, trimmed }
-  if 2 * pot.inside(:fired).rim_radius() < microns_per_mm { fail LidMisfit.mouth_too_narrow }
+
+  if could_slide_off(form, jar, widest_flange, narrowest_cover) { fail LidMisfit.too_loose }
+  if 2 * pot.inside(:fired).rim_radius() < least_bore { fail LidMisfit.mouth_too_narrow }
   Lid { pot, flange, cover }
+}
+
+// Returns the widest fired flange that leaves room on each side for both glazes and the play, or
+// none if the jar is too shallow for one.
+fn flange_limit(form: Form, jar: Pot) -> Microns? {
+  (mouth, style) = (jar.inside(:fired), form.lid_style())
+  clearance = 2 * form.glaze() + style.play_mm.units
+
+  // The flange keeps its clearance below it too, even if the card rounds its depth up.
+  deepest_level = mouth.height() - style.flange_mm.units - microns_per_mm - clearance
+  if deepest_level <= 0 { return none }
+  2 * (narrowest_above(mouth, deepest_level).down - clearance)
+}
+
+// Returns the narrowest fired cover that overhangs the rim, and a whole wall around the mouth.
+fn cover_limit(form: Form, jar: Pot) -> Microns {
+  rim = max(jar.outside(:fired).rim_radius(), jar.inside(:fired).rim_radius() + form.wall())
+  2 * (rim + form.lid_style().overhang_mm.units)
+}
+
+// A flange is sized to a little more of the mouth than it reaches, so it's loose if the mouth
+// narrows there. Rounding can also take a millimeter off its width, and half of one off its depth.
+fn could_slide_off(form: Form, jar: Pot, widest_flange: Microns, narrowest_cover: Microns) -> Bool {
+  mouth = jar.inside(:fired)
+  shallowest_level = mouth.height() - form.lid_style().flange_mm.units + microns_per_mm / 2
+  narrowest_flange = widest_flange - microns_per_mm
+
+  // `down` is rounded down, so a micron more is past the real wall, and is sure to have met it.
+  stopping_radius = narrowest_above(mouth, shallowest_level).down + 1
+  most_shift = 2 * stopping_radius - narrowest_flange - 4 * form.glaze()
+  most_shift > narrowest_cover - 2 * mouth.rim_radius()
+}
+
+// Returns the wet inside that leaves a wall all around, or none if the wall fills the flange.
+fn rib_for(form: Form, clay: Clay, trimmed: Profile) -> Profile? {
+  hollow = try trimmed.resized(clay, :trimming, :fired).hollow(form.wall(), form.wall())
+  without_undercut(hollow).resized(clay, :fired, :wet)
 }
 
 // Under the dome there's room to hollow out past the flange, but a rib couldn't be lifted from
