@@ -1,8 +1,12 @@
 // These tests run the real main on a simulated machine.
 import server/scenarios { CommandResult, check_all_or_nothing, read_file, run_command, write_file }
+import ./command/checks { is_on_page, printed_with }
+import ./command/studios { StudioFile }
 import ./weighing { ScaleStep }
 
-fn with_studio(text: Str, scene: fn()) {
+pub fn with_studio(file: StudioFile, scene: fn()) { with_studio_text(file.text(), scene) }
+
+fn with_studio_text(text: Str, scene: fn()) {
   scenarios.run(main, autostart: false, files: [("studio.json", text)], scene)
 }
 
@@ -40,7 +44,7 @@ const cup_card = """
   """
 
 test "prints a card that matches one worked out by hand" with scenarios {
-  with_studio(one_cup, () => {
+  with_studio_text(one_cup, () => {
     expect run_command("studio.json") == CommandResult { stdout: cup_card }
   })
 }
@@ -61,14 +65,14 @@ const lid_card = """
   """
 
 test "a jar's card is followed by its lid's" with scenarios {
-  with_studio(one_cup.replace(`"cup"`, `"jar"`), () => {
+  with_studio_text(one_cup.replace(`"cup"`, `"jar"`), () => {
     expect run_command("studio.json") == CommandResult { stdout: "{cup_card}\n{lid_card}" }
   })
 }
 
 test "a lid that can't be made, or that isn't on a jar, is refused" with scenarios {
   with_lid = one_cup.replace(`"foot_mm": 4`, `"lid": {"flange_mm": 90}`)
-  with_studio(with_lid, () => {
+  with_studio_text(with_lid, () => {
     stderr = "wetsize: line 4: \"forms[0]\": only a jar has a lid\n"
     expect run_command("studio.json") == CommandResult { exit_code: 1, stderr }
 
@@ -86,19 +90,9 @@ fn with_setting(studio: Str, setting: Str) -> Text {
   studio.replace(`"forms"`, "{setting}, \"forms\"")
 }
 
-// Saves the page, and returns the printed lines that have these words, with single spaces.
-fn printed_with(words: Str) -> List<Text> {
-  run_command("studio.json -o page.html").stdout
-    .lines()
-    .filter(line => line.contains(words))
-    .map(line => line.words().list().join(" "))
-}
-
-fn is_on_page(html: Str) -> Bool { read_file("page.html") is some(page) and page.contains(html) }
-
 test "the studio's own waste and density reach the weights" with scenarios {
   // With no waste the jar is 493.9 g, and its lid is just over 150.
-  with_studio(with_setting(one_jar(), `"waste_percent": 140`), () => {
+  with_studio_text(with_setting(one_jar(), `"waste_percent": 140`), () => {
     expect printed_with("Weigh") == ["Weigh out 1186 g of clay.", "Weigh out 361 g of clay."]
     expect is_on_page("out 1186 g") and is_on_page("out 361 g")
 
@@ -108,36 +102,10 @@ test "the studio's own waste and density reach the weights" with scenarios {
   })
 }
 
-test "the studio's own tolerance decides whether a pot is made" with scenarios {
-  // Over so thick a floor, no lean makes up for rounding the mouth, and it holds 2.97% too much.
-  thimble =
-    one_cup.replace("377.491", "3.5").replace("88", "20").replace(`"foot_mm": 4`, `"floor_mm": 90`)
-  with_studio(with_setting(thimble, `"tolerance_percent": 3`), () => {
-    expect printed_with("holds") == ["Fired and glazed, it holds 3.6 ml to the brim."]
-
-    refusal = "wetsize: Cup, 3.5 ml, in Gangjin: with this wall and glaze, the closest pot holds 3.604 ml, which isn't within"
-    write_file("studio.json", with_setting(thimble, `"tolerance_percent": 2.9`))
-    expect run_command("studio.json") == CommandResult { exit_code: 1, stderr: "{refusal} 2.9%\n" }
-
-    write_file("studio.json", thimble)
-    expect run_command("studio.json") == CommandResult { exit_code: 1, stderr: "{refusal} 2%\n" }
-  })
-}
-
-test "a pot that's closed at the size that's wanted is refused at any tolerance" with scenarios {
-  // The wall and the glaze close this neck until the bottle holds 3.4% too much.
-  neck = `{"height": 85, "diameter": 10}, {"height": 90, "diameter": 10}], "lines": "straight"`
-  bottle = one_cup.replace("377.491", "340").replace("88}]", "88}, {neck}")
-  check_refused(
-    with_setting(bottle, "\"tolerance_percent\": {each("2", "3.5", "50")}"),
-    "Cup, 340 ml, in Gangjin: {closed_reason}",
-  )
-}
-
 test "the studio's own style of lid reaches the lid's card" with scenarios {
   // Fired, the flange may be 80 - 2 × (2 + 2) = 72 mm, and the cover must be 88 + 2 × 10 = 108.
   style = `"lid": {"play_mm": 2, "overhang_mm": 10, "flange_mm": 12, "rise_mm": 20}`
-  with_studio(one_jar().replace(`"foot_mm": 4`, style), () => {
+  with_studio_text(one_jar().replace(`"foot_mm": 4`, style), () => {
     expect printed_with("Flange") == ["Flange, at most 90 85 72", "Flange, depth 15 14 12"]
     expect printed_with("Cover") == ["Cover, at least 135 129 108"]
     expect printed_with("Whole height")[1] == "Whole height 45 43 36"
@@ -147,7 +115,7 @@ test "the studio's own style of lid reaches the lid's card" with scenarios {
 }
 
 test "a mouth that's too narrow for its lid's play is refused" with scenarios {
-  with_studio(
+  with_studio_text(
     one_jar().replace("377.491", "10").replace(`"foot_mm": 4`, `"lid": {"play_mm": 8}`),
     () => {
       stderr = "wetsize: Cup, 10 ml, in Gangjin: the mouth is too narrow for a flange as thick as the wall\n"
@@ -171,7 +139,7 @@ const dish_mouthed_jar = `
 test "a lid that could slide off its jar's mouth is refused" with scenarios {
   // Fired, the mouth is 92 mm wide and 7 mm deep, over a neck of 49. A flange of 6 mm comes too
   // near the neck to be as wide as the mouth, and a narrow one would have nothing to hold it.
-  with_studio(dish_mouthed_jar, () => {
+  with_studio_text(dish_mouthed_jar, () => {
     stderr = "wetsize: Jar, 1300 ml, in Gangjin: its lid could slide off the mouth: try a longer or shorter flange, less play or more overhang\n"
     expect run_command("studio.json") == CommandResult { exit_code: 1, stderr }
 
@@ -184,7 +152,7 @@ test "a lid that could slide off its jar's mouth is refused" with scenarios {
 }
 
 test "each form makes a set in each of its clays, from the largest piece down" with scenarios {
-  with_studio(example, () => {
+  with_studio_text(example, () => {
     titles = run_command("studio.json").stdout.lines().filter(line => line.starts_with("No. "))
     expect titles[..5] == [
       "No. 1: Tea cup (찻잔), 120 ml, in Gangjin",
@@ -218,56 +186,22 @@ test "a set of several bowls is told whether it nests, and why not" {
   expect nesting_notes(sizes, "[500]").is_empty()
 }
 
-test "one piece that can't be made stops every card" with scenarios {
-  with_studio(one_cup.replace("377.491", "377.491, 1000000").replace("84", "8"), () => {
-    stderr = "wetsize: Cup, 1000000 ml, in Gangjin: no pot of this form up to 2000 mm tall and wide holds that\n"
-    expect run_command("studio.json") == CommandResult { exit_code: 1, stderr }
-  })
-}
-
-test "a pot that its wall and glaze close is told so" with scenarios {
-  stderr = "wetsize: Cup, 377.491 ml, in Gangjin: the wall and glaze close this form at its base or neck: widen it there, or thicken the floor\n"
-  pointed = one_cup.replace(`0, "diameter": 88`, `0, "diameter": 0.001`)
-  with_studio(pointed, () => {
-    expect run_command("studio.json") == CommandResult { exit_code: 1, stderr }
-
-    write_file("studio.json", pointed.replace(`"foot_mm": 4`, `"floor_mm": 12`))
-    expect printed_with("holds") == ["Fired and glazed, it holds 377.5 ml to the brim."]
-  })
-}
-
-test "a shallow dish with headroom isn't refused as too large" with scenarios {
-  // Its wet depth is rounded down to less than its glaze and headroom.
-  tray = one_cup.replace("377.491", "3").replace(`"height": 84`, `"height": 6`)
-  with_studio(tray.replace(`"foot_mm": 4`, `"headroom_mm": 8`), () => {
-    expect printed_with("holds") == ["Fired and glazed, it holds 3 ml with its headroom."]
-  })
-}
-
-test "a pot that's refused for a near miss isn't said to hold just what was wanted" with scenarios {
-  cone = one_cup.replace("377.491", "24").replace(`0, "diameter": 88`, `0, "diameter": 11`)
-  with_studio(with_setting(cone, `"tolerance_percent": 0.1`), () => {
-    refusal = run_command("studio.json").stderr
-    expect refusal.contains("the closest pot holds") and not refusal.contains("holds 24 ml")
-  })
-}
-
 test "a mistake in the file exits with 1, and says where it is" with scenarios {
-  with_studio(one_cup.replace("20", "70"), () => {
+  with_studio_text(one_cup.replace("20", "70"), () => {
     stderr = "wetsize: line 2: \"clays[0].shrinkage.fired_percent\": must be 0 to 50\n"
     expect run_command("studio.json") == CommandResult { exit_code: 1, stderr }
   })
 }
 
 test "a file that can't be read exits with 2" with scenarios {
-  with_studio(one_cup, () => {
+  with_studio_text(one_cup, () => {
     expect run_command("x")
       == CommandResult { exit_code: 2, stderr: "wetsize: \"x\": no such file or folder\n" }
   })
 }
 
 test "--out saves a jar's cards and templates, with its name escaped" with scenarios {
-  with_studio(one_cup.replace(`"cup"`, `"jar"`).replace("Cup", "<b>Jar & lid"), () => {
+  with_studio_text(one_cup.replace(`"cup"`, `"jar"`).replace("Cup", "<b>Jar & lid"), () => {
     expect run_command("studio.json --out page.html") == run_command("studio.json")
 
     page = read_file("page.html") else panic("it was saved")
@@ -286,7 +220,7 @@ test "--out saves a jar's cards and templates, with its name escaped" with scena
 }
 
 test "the page says whether a set nests" with scenarios {
-  with_studio(one_cup.replace(`"cup"`, `"bowl"`).replace("377.491", "380, 370"), () => {
+  with_studio_text(one_cup.replace(`"cup"`, `"bowl"`).replace("377.491", "380, 370"), () => {
     expect run_command("studio.json -o page.html").exit_code == 0
     expect read_file("page.html") is some(page)
       and page.contains("goes less than halfway into No. 1")
@@ -294,7 +228,7 @@ test "the page says whether a set nests" with scenarios {
 }
 
 test "--out never replaces the studio's file" with scenarios {
-  with_studio(one_cup, () => {
+  with_studio_text(one_cup, () => {
     expect run_command("studio.json --out ./studio.json")
       == CommandResult { exit_code: 2, stderr: "wetsize: --out names the studio's own file\n" }
     expect read_file("studio.json") == one_cup
@@ -302,7 +236,7 @@ test "--out never replaces the studio's file" with scenarios {
 }
 
 test "whatever fails, the page is the old one or the new one" with scenarios {
-  with_studio(one_cup, () => {
+  with_studio_text(one_cup, () => {
     write_file("page.html", "old")
     check_all_or_nothing("studio.json --out page.html")
   })
@@ -360,7 +294,7 @@ const dish_cards = """
   """
 
 test "a card warns of a thin lip, in the terminal and on the page" with scenarios {
-  with_studio(gangjin_studio([flat_lipped_dish]), () => {
+  with_studio_text(gangjin_studio([flat_lipped_dish]), () => {
     expect run_command("studio.json --out page.html") == CommandResult { stdout: dish_cards }
     for width in [30, 25] {
       warning = "Thin lip: fired, its outer {width} mm is under half as thick as the wall."
@@ -371,7 +305,7 @@ test "a card warns of a thin lip, in the terminal and on the page" with scenario
 
 test "an upright edge cures a thin lip" with scenarios {
   edged = flat_lipped_dish.replace("200}", `200}, {"height": 34, "diameter": 200}`)
-  with_studio(gangjin_studio([edged.replace("120, 250", "250")]), () => {
+  with_studio_text(gangjin_studio([edged.replace("120, 250", "250")]), () => {
     expect printed_with("Rim") == ["Rim, outside 223 212 192"]
     expect printed_with("Thin lip").is_empty() and not is_on_page("Thin lip")
   })
@@ -385,7 +319,7 @@ const flat_plate = `
 
 test "a plate's edge is a thin lip only if the plate is flat enough" with scenarios {
   deep_plate = flat_plate.replace("Flat", "Deep").replace(`"height": 14`, `"height": 16`)
-  with_studio(gangjin_studio([flat_plate, deep_plate]), () => {
+  with_studio_text(gangjin_studio([flat_plate, deep_plate]), () => {
     expect printed_with(": ").filter(line => not line.starts_with("Gauge")) == [
       "No. 1: Flat plate, 200 ml, in Gangjin",
       "Thin lip: fired, its outer 9 mm is under half as thick as the wall.",
@@ -468,7 +402,7 @@ const flared_jar_cards = """
   """
 
 test "a lid's card warns that it's loose, in the terminal and on the page" with scenarios {
-  with_studio(gangjin_studio([flared_jar]), () => {
+  with_studio_text(gangjin_studio([flared_jar]), () => {
     expect run_command("studio.json --out page.html") == CommandResult { stdout: flared_jar_cards }
     warning = "Loose lid: fired, it can shift 5 mm from side to side."
     expect is_on_page("with its jar.</p><p>{warning}</p><table>")
@@ -477,7 +411,7 @@ test "a lid's card warns that it's loose, in the terminal and on the page" with 
 
 test "a flange that reaches the neck cures a loose lid" with scenarios {
   longer = flared_jar.replace(`"wall_mm"`, `"lid": {"flange_mm": 10}, "wall_mm"`)
-  with_studio(gangjin_studio([longer.replace("1500, 4000", "4000")]), () => {
+  with_studio_text(gangjin_studio([longer.replace("1500, 4000", "4000")]), () => {
     expect printed_with("Flange") == ["Flange, at most 113 107 97", "Flange, depth 12 11 10"]
     expect printed_with("Loose lid").is_empty() and not is_on_page("Loose lid")
   })
@@ -492,7 +426,7 @@ const honey_jar = `
   `
 
 test "a lid isn't called loose for the play that was asked for" with scenarios {
-  with_studio(gangjin_studio([honey_jar]), () => {
+  with_studio_text(gangjin_studio([honey_jar]), () => {
     expect printed_with("at most") == ["Flange, at most 114 108 98"]
     expect printed_with("Loose lid").is_empty()
   })
@@ -548,7 +482,7 @@ test "a cylinder has no belly, but a cup that tapers to its rim has" with scenar
     .replace("Cylinder", "Tapered cup")
     .replace(`"height": 0, "diameter": 70`, `"height": 0, "diameter": 72`)
 
-  with_studio(gangjin_studio([cylinder, tapered]), () => {
+  with_studio_text(gangjin_studio([cylinder, tapered]), () => {
     expect run_command("studio.json -o page.html") == CommandResult { stdout: cylinder_cards }
     expect is_on_page("<td>74</td></tr>\n<tr><td>Rim, outside</td><td>79</td>")
     expect is_on_page("<td>74</td></tr>\n<tr><td>Belly, inside</td><td>72</td>")
@@ -578,7 +512,7 @@ fn temple_studio(clays: Str, capacities: Str, nest: Str) -> Text {
 
 // Checks that a studio is refused with this message, and that nothing is printed or saved.
 fn check_refused(studio: Str, message: Str) {
-  with_studio(studio, () => {
+  with_studio_text(studio, () => {
     expect run_command("studio.json --out page.html")
       == CommandResult { exit_code: 1, stderr: "wetsize: {message}\n" }
     expect read_file("page.html") is none
@@ -627,7 +561,7 @@ test "a form is refused if too few bowls are found" with scenarios {
 fn check_found(clays: Str, nest: Str, stack_mm: Int, found: Str) {
   verdict = "A nesting set: the glazed bowls clear each other, and stack {stack_mm} mm high."
   line = "Found to nest: {found} ml."
-  with_studio(temple_studio(clays, "[900]", nest), () => {
+  with_studio_text(temple_studio(clays, "[900]", nest), () => {
     write_file("by_hand.json", temple_studio(clays, "[900, {found}]", "null"))
     cards = run_command("by_hand.json --out by_hand.html").stdout
     page = read_file("by_hand.html") else panic("it was saved")
@@ -749,7 +683,7 @@ const found_cards = """
 
 test "found bowls are numbered with the listed ones, and the next form follows on" with scenarios {
   bowls = temple_studio(gangjin, "[510]", `{"inside": 1, "outside": 2, "step_ml": 25}`)
-  with_studio(bowls.replace("25}}", "25}}, {tea_cup}"), () => {
+  with_studio_text(bowls.replace("25}}", "25}}, {tea_cup}"), () => {
     expect run_command("studio.json --out page.html") == CommandResult { stdout: found_cards }
     expect is_on_page("93 mm high.</p><p>Found to nest: 850, 675, 375 ml.</p>\n")
     expect is_on_page("<h2>Tea cup in Gangjin</h2>\n")
@@ -780,7 +714,7 @@ fn with_weights(cards: Str, weights: [Int]) -> Text {
 // Checks the weights that a step gives, in the terminal and on the page. All else has to be just
 // what it is without the step.
 fn check_weights(studio: Str, step: Int, weights: [Int]) {
-  with_studio(with_setting(studio, "\"scale_step_g\": {step}"), () => {
+  with_studio_text(with_setting(studio, "\"scale_step_g\": {step}"), () => {
     write_file("plain.json", studio)
     cards = run_command("plain.json --out plain.html").stdout
     page = read_file("plain.html") else panic("it was saved")
@@ -873,7 +807,7 @@ test "any step changes only the weights, whatever the warnings and verdicts" (
 
 // Checks all that's printed for one form, and that the page has each of those rows too.
 fn check_cards(form: Str, cards: Str) {
-  with_studio(gangjin_studio([form]), () => {
+  with_studio_text(gangjin_studio([form]), () => {
     expect run_command("studio.json --out page.html") == CommandResult { stdout: cards }
     for line in cards.lines() {
       words = line.words().list()
@@ -990,98 +924,6 @@ test "hollowing a foot by its card doesn't cut it off a pedestal" with scenarios
   check_cards(pedestal_bowl, pedestal_bowl_card)
 }
 
-const stem_cup = `
-  {"name": "Stem cup", "kind": "cup", "clays": ["Gangjin"], "capacities_ml": [100],
-   "outline": [{"height": 0, "diameter": 50}, {"height": 6, "diameter": 8},
-               {"height": 35, "diameter": 8}, {"height": 50, "diameter": 60},
-               {"height": 85, "diameter": 90}],
-   "lines": "straight", "wall_mm": 5, "glaze_mm": 0.8, "floor_mm": 45}
-  `
-
-const stem_cup_card = """
-  == Stem cup in Gangjin ==
-
-  No. 1: Stem cup, 100 ml, in Gangjin
-    Weigh out 210 g of clay.
-    Fired and glazed, it holds 100 ml to the brim.
-    Millimeters           Wet  Trimming  Fired
-    Gauge: mouth, inside   89        85     77
-    Gauge: depth, inside   44        42     38
-    Rim, outside          102        97     87
-    Whole height           96        92     83
-    Wall                    6         6      5
-    Floor                  52        50     45
-    Base, outside          57        54     49
-
-  """
-
-test "a cup is made on a thin stem if its floor is above the stem" with scenarios {
-  check_cards(stem_cup, stem_cup_card)
-}
-
-const pointed_cup = `
-  {"name": "Pointed cup", "kind": "cup", "clays": ["Gangjin"], "capacities_ml": [100],
-   "outline": [{"height": 0, "diameter": 1}, {"height": 15, "diameter": 4},
-               {"height": 30, "diameter": 53}, {"height": 80, "diameter": 80}],
-   "lines": "straight", "wall_mm": 5, "glaze_mm": 0.8, "floor_mm": 38}
-  `
-
-const pointed_cup_card = """
-  == Pointed cup in Gangjin ==
-
-  No. 1: Pointed cup, 100 ml, in Gangjin
-    Weigh out 263 g of clay.
-    Fired and glazed, it holds 100 ml to the brim.
-    Millimeters           Wet  Trimming  Fired
-    Gauge: mouth, inside   79        75     68
-    Gauge: depth, inside   48        46     41
-    Rim, outside           91        86     78
-    Whole height           92        88     79
-    Wall                    6         6      5
-    Floor                  44        42     38
-    Base, outside           2         2      2
-
-  """
-
-test "a cup is made on a point if its floor is above the point" with scenarios {
-  check_cards(pointed_cup, pointed_cup_card)
-}
-
-const closed_reason =
-  "the wall and glaze close this form at its base or neck: widen it there, or thicken the floor"
-
-const pointed_cone = `
-  {"name": "Cone", "kind": "cup", "clays": ["Gangjin"], "capacities_ml": [100],
-   "outline": [{"height": 0, "diameter": 1}, {"height": 50, "diameter": 70}],
-   "lines": "straight", "wall_mm": 4, "glaze_mm": 0.8, "foot_mm": 5}
-  `
-
-test "a cone that needs a thicker floor isn't told of a larger one that's open" with scenarios {
-  check_refused(gangjin_studio([pointed_cone]), "Cone, 100 ml, in Gangjin: {closed_reason}")
-}
-
-const oil_bottle = `
-  {"name": "Oil bottle", "kind": "cup", "clays": ["Gangjin"], "capacities_ml": [45.5],
-   "outline": [{"height": 0, "diameter": 80}, {"height": 60, "diameter": 150},
-               {"height": 140, "diameter": 90}, {"height": 220, "diameter": 30},
-               {"height": 280, "diameter": 28}, {"height": 300, "diameter": 55}],
-   "wall_mm": 4, "glaze_mm": 0.8}
-  `
-
-test "a bottle whose glazed neck is under 1 mm wide is told that it's closed" with scenarios {
-  wanted = each("45.5", "46", "40", "60")
-  check_refused(
-    gangjin_studio([oil_bottle.replace("45.5", wanted)]),
-    "Oil bottle, {wanted} ml, in Gangjin: {closed_reason}",
-  )
-}
-
-test "the same bottle is made once its neck is wide enough" with scenarios {
-  with_studio(gangjin_studio([oil_bottle.replace("45.5", "80")]), () => {
-    expect printed_with("holds") == ["Fired and glazed, it holds 80 ml to the brim."]
-  })
-}
-
 const well_bowl = `
   {"name": "Bowl", "kind": "bowl", "clays": ["Gangjin"], "capacities_ml": [430],
    "outline": [{"height": 0, "diameter": 53}, {"height": 16, "diameter": 53},
@@ -1134,7 +976,7 @@ test "a bowl is passed over if its foot wedges and lifts its rim too high" with 
 test "listed bowls are judged by where a wedged foot stops" with scenarios {
   // The 235 ml bowl's foot is 0.013 mm too wide for the well, and stops 12 mm above the floor.
   listed = well_bowl.replace("[430]", "[430, 235]")
-  with_studio(gangjin_studio([listed]), () => {
+  with_studio_text(gangjin_studio([listed]), () => {
     expect run_command("studio.json").stderr.contains("the rim of the 235 ml bowl stands 26.6")
 
     write_file("studio.json", gangjin_studio([listed.cut_text(`"nest"`).0 + `"nest": null}`]))
