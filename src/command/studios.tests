@@ -62,6 +62,30 @@ pub const even_cup = FormEntry {
 
 pub const even_jar = FormEntry { ..even_cup, kind: "jar" }
 
+// Both of these have a thin lip.
+pub const flat_lipped_dishes = FormEntry {
+  name: "Dish",
+  kind: "bowl",
+  clays: ["Buan"],
+  capacities_ml: [120, 250],
+  outline: [(0, 70), (10, 110), (28, 140), (30, 200)],
+  lines: "straight",
+  wall_mm: 4,
+  glaze_mm: 0.8,
+  foot_mm: 5,
+}
+
+pub const cylinder = FormEntry {
+  name: "Cylinder",
+  kind: "cup",
+  clays: ["Buan"],
+  capacities_ml: [200],
+  outline: [(0, 70), (80, 70)],
+  wall_mm: 4,
+  glaze_mm: 0.8,
+  foot_mm: 5,
+}
+
 pub fn studio_of(form: FormEntry) -> StudioFile { StudioFile { forms: [form] } }
 
 // The first line opens the file. Each clay has a line, then the settings have one, and then each
