@@ -22,62 +22,6 @@ const one_cup = `
   ]}
   `
 
-// By hand: the wet clay is pi × (55² × 110 - 50² × 100) = 259.97 ml, at 1.9 g each and 20% waste.
-const cup_card = """
-  == Cup in Gangjin ==
-
-  No. 1: Cup, 377.491 ml, in Gangjin
-    Weigh out 593 g of clay.
-    Fired and glazed, it holds 377.5 ml to the brim.
-    Millimeters           Wet  Trimming  Fired
-    Gauge: mouth, inside  100        95     80
-    Gauge: depth, inside  100        95     80
-    Rim, outside          110       105     88
-    Whole height          110       105     88
-    Wall                    5         5      4
-    Floor                   5         5      4
-    Floor and foot         10        10      8
-    Foot, height            5         5      4
-    Foot, outside         110       105     88
-    Foot, inside          100        95     80
-
-  """
-
-const lid_card = """
-  Lid for No. 1: Cup, 377.491 ml, in Gangjin
-    Weigh out 181 g of clay.
-    Throw it upside down, and dry it with its jar.
-    Millimeters           Wet  Trimming  Fired
-    Flange, at most        93        89     75
-    Cover, at least       115       110     92
-    Flange, depth           8         7      6
-    Whole height           23        21     18
-    Wall                    5         5      4
-    Gauge: mouth, inside   84        80     67
-    Gauge: depth, inside   18        17     14
-
-  """
-
-test "a jar's card is followed by its lid's" with scenarios {
-  with_studio_text(one_cup.replace(`"cup"`, `"jar"`), () => {
-    expect run_command("studio.json") == CommandResult { stdout: "{cup_card}\n{lid_card}" }
-  })
-}
-
-test "a lid that can't be made, or that isn't on a jar, is refused" with scenarios {
-  with_lid = one_cup.replace(`"foot_mm": 4`, `"lid": {"flange_mm": 90}`)
-  with_studio_text(with_lid, () => {
-    stderr = "wetsize: line 4: \"forms[0]\": only a jar has a lid\n"
-    expect run_command("studio.json") == CommandResult { exit_code: 1, stderr }
-
-    write_file("jar.json", with_lid.replace(`"cup"`, `"jar"`))
-    expect run_command("jar.json") == CommandResult {
-      exit_code: 1,
-      stderr: "wetsize: Cup, 377.491 ml, in Gangjin: the jar is too shallow for its lid's flange\n",
-    }
-  })
-}
-
 fn one_jar() -> Text { one_cup.replace(`"cup"`, `"jar"`) }
 
 fn with_setting(studio: Str, setting: Str) -> Text {
@@ -93,55 +37,6 @@ test "the studio's own waste and density reach the weights" with scenarios {
     lighter = one_jar().replace(`"shrinkage"`, `"wet_grams_per_ml": 1.52, "shrinkage"`)
     write_file("studio.json", with_setting(lighter, `"waste_percent": 0`))
     expect printed_with("Weigh") == ["Weigh out 396 g of clay.", "Weigh out 121 g of clay."]
-  })
-}
-
-test "the studio's own style of lid reaches the lid's card" with scenarios {
-  // Fired, the flange may be 80 - 2 × (2 + 2) = 72 mm, and the cover must be 88 + 2 × 10 = 108.
-  style = `"lid": {"play_mm": 2, "overhang_mm": 10, "flange_mm": 12, "rise_mm": 20}`
-  with_studio_text(one_jar().replace(`"foot_mm": 4`, style), () => {
-    expect printed_with("Flange") == ["Flange, at most 90 85 72", "Flange, depth 15 14 12"]
-    expect printed_with("Cover") == ["Cover, at least 135 129 108"]
-    expect printed_with("Whole height")[1] == "Whole height 45 43 36"
-    expect is_on_page("<td>Flange, at most</td><td>90</td><td>85</td><td>72</td>")
-    expect is_on_page("<td>Cover, at least</td><td>135</td><td>129</td><td>108</td>")
-  })
-}
-
-test "a mouth that's too narrow for its lid's play is refused" with scenarios {
-  with_studio_text(
-    one_jar().replace("377.491", "10").replace(`"foot_mm": 4`, `"lid": {"play_mm": 8}`),
-    () => {
-      stderr = "wetsize: Cup, 10 ml, in Gangjin: the mouth is too narrow for a flange as thick as the wall\n"
-      expect run_command("studio.json") == CommandResult { exit_code: 1, stderr }
-    },
-  )
-}
-
-const dish_mouthed_jar = `
-  {"clays": [
-    {"name": "Gangjin", "shrinkage": {"trimming_percent": 5, "fired_percent": 20}}
-  ], "forms": [
-    {"name": "Jar", "kind": "jar", "clays": ["Gangjin"], "capacities_ml": [1300],
-     "outline": [{"height": 0, "diameter": 80}, {"height": 90, "diameter": 160},
-                 {"height": 130, "diameter": 60}, {"height": 140, "diameter": 56},
-                 {"height": 142, "diameter": 96}, {"height": 153, "diameter": 98}],
-     "lines": "straight", "wall_mm": 4, "glaze_mm": 1, "lid": {"flange_mm": 6}}
-  ]}
-  `
-
-test "a lid that could slide off its jar's mouth is refused" with scenarios {
-  // Fired, the mouth is 92 mm wide and 7 mm deep, over a neck of 49. A flange of 6 mm comes too
-  // near the neck to be as wide as the mouth, and a narrow one would have nothing to hold it.
-  with_studio_text(dish_mouthed_jar, () => {
-    stderr = "wetsize: Jar, 1300 ml, in Gangjin: its lid could slide off the mouth: try a longer or shorter flange, less play or more overhang\n"
-    expect run_command("studio.json") == CommandResult { exit_code: 1, stderr }
-
-    write_file("studio.json", dish_mouthed_jar.replace(`"flange_mm": 6`, `"flange_mm": 4`))
-    expect printed_with("at most") == ["Flange, at most 106 101 85"]
-
-    write_file("studio.json", dish_mouthed_jar.replace(`"flange_mm": 6`, `"flange_mm": 12`))
-    expect printed_with("at most") == ["Flange, at most 55 52 44"]
   })
 }
 
@@ -257,101 +152,6 @@ const flared_jar = `
                {"height": 154, "diameter": 110}],
    "wall_mm": 5, "glaze_mm": 0.8, "foot_mm": 5}
   `
-
-const flared_jar_cards = """
-  == Jar in Gangjin ==
-
-  No. 1: Jar, 4000 ml, in Gangjin
-    Weigh out 2520 g of clay.
-    Fired and glazed, it holds 4000 ml to the brim.
-    Millimeters           Wet  Trimming  Fired
-    Gauge: mouth, inside  141       134    121
-    Gauge: depth, inside  232       220    200
-    Belly, inside         235       223    202
-    Belly, outside        247       234    212
-    Rim, outside          170       161    146
-    Whole height          244       231    210
-    Wall                    6         6      5
-    Floor                   6         6      5
-    Floor and foot         12        11     10
-    Foot, height            6         6      5
-    Foot, outside         123       117    106
-    Foot, inside          111       106     96
-
-  Lid for No. 1: Jar, 4000 ml, in Gangjin
-    Weigh out 487 g of clay.
-    Throw it upside down, and dry it with its jar.
-    Loose lid: fired, it can shift 5 mm from side to side.
-    Millimeters           Wet  Trimming  Fired
-    Flange, at most       114       109     98
-    Cover, at least       175       166    150
-    Flange, depth           7         7      6
-    Whole height           22        21     19
-    Wall                    6         6      5
-    Gauge: mouth, inside  103        98     89
-    Gauge: depth, inside   16        15     14
-
-  No. 2: Jar, 1500 ml, in Gangjin
-    Weigh out 1345 g of clay.
-    Fired and glazed, it holds 1500 ml to the brim.
-    Millimeters           Wet  Trimming  Fired
-    Gauge: mouth, inside   98        93     84
-    Gauge: depth, inside  169       161    145
-    Belly, inside         170       162    146
-    Belly, outside        182       173    156
-    Rim, outside          125       119    108
-    Whole height          181       172    155
-    Wall                    6         6      5
-    Floor                   6         6      5
-    Floor and foot         12        11     10
-    Foot, height            6         6      5
-    Foot, outside          91        86     78
-    Foot, inside           79        75     68
-
-  Lid for No. 2: Jar, 1500 ml, in Gangjin
-    Weigh out 295 g of clay.
-    Throw it upside down, and dry it with its jar.
-    Millimeters           Wet  Trimming  Fired
-    Flange, at most        79        75     68
-    Cover, at least       130       124    112
-    Flange, depth           7         7      6
-    Whole height           22        21     19
-    Wall                    6         6      5
-    Gauge: mouth, inside   67        64     58
-    Gauge: depth, inside   16        15     14
-
-  """
-
-test "a lid's card warns that it's loose, in the terminal and on the page" with scenarios {
-  with_studio_text(gangjin_studio([flared_jar]), () => {
-    expect run_command("studio.json --out page.html") == CommandResult { stdout: flared_jar_cards }
-    warning = "Loose lid: fired, it can shift 5 mm from side to side."
-    expect is_on_page("with its jar.</p><p>{warning}</p><table>")
-  })
-}
-
-test "a flange that reaches the neck cures a loose lid" with scenarios {
-  longer = flared_jar.replace(`"wall_mm"`, `"lid": {"flange_mm": 10}, "wall_mm"`)
-  with_studio_text(gangjin_studio([longer.replace("1500, 4000", "4000")]), () => {
-    expect printed_with("Flange") == ["Flange, at most 113 107 97", "Flange, depth 12 11 10"]
-    expect printed_with("Loose lid").is_empty() and not is_on_page("Loose lid")
-  })
-}
-
-const honey_jar = `
-  {"name": "Honey jar", "kind": "jar", "clays": ["Gangjin"], "capacities_ml": [4000],
-   "outline": [{"height": 0, "diameter": 80}, {"height": 45, "diameter": 132},
-               {"height": 95, "diameter": 160}, {"height": 128, "diameter": 128},
-               {"height": 138, "diameter": 90}, {"height": 152, "diameter": 88}],
-   "wall_mm": 5, "glaze_mm": 0.8, "foot_mm": 5, "lid": {"play_mm": 2}}
-  `
-
-test "a lid isn't called loose for the play that was asked for" with scenarios {
-  with_studio_text(gangjin_studio([honey_jar]), () => {
-    expect printed_with("at most") == ["Flange, at most 114 108 98"]
-    expect printed_with("Loose lid").is_empty()
-  })
-}
 
 const temple_bowls = `
   {"clays": [

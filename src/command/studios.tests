@@ -86,6 +86,30 @@ pub const cylinder = FormEntry {
   foot_mm: 5,
 }
 
+// The larger of these has a loose lid.
+pub const flared_jars = FormEntry {
+  name: "Jar",
+  kind: "jar",
+  clays: ["Buan"],
+  capacities_ml: [1500, 4000],
+  outline: [(0, 80), (45, 132), (95, 160), (126, 128), (138, 84), (144, 84), (154, 110)],
+  wall_mm: 5,
+  glaze_mm: 0.8,
+  foot_mm: 5,
+}
+
+pub const honey_jars = FormEntry {
+  name: "Honey jar",
+  kind: "jar",
+  clays: ["Icheon"],
+  capacities_ml: [500, 4000],
+  outline: [(0, 80), (45, 132), (95, 160), (128, 128), (138, 90), (152, 88)],
+  wall_mm: 5,
+  glaze_mm: 0.8,
+  floor_mm: 6,
+  foot_mm: 6,
+}
+
 pub fn studio_of(form: FormEntry) -> StudioFile { StudioFile { forms: [form] } }
 
 // The first line opens the file. Each clay has a line, then the settings have one, and then each
