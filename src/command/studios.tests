@@ -98,6 +98,38 @@ pub const flared_jars = FormEntry {
   foot_mm: 5,
 }
 
+pub const tea_cup = FormEntry {
+  name: "Tea cup",
+  kind: "cup",
+  clays: ["Gangjin"],
+  capacities_ml: [120],
+  outline: [(0, 34), (8, 56), (26, 69), (42, 72), (50, 77)],
+  wall_mm: 3,
+  glaze_mm: 0.7,
+  floor_mm: 4,
+  foot_mm: 5,
+  headroom_mm: 5,
+}
+
+// These are Nos. 1 to 4 in the example.
+pub const four_tea_cups = FormEntry {
+  ..tea_cup,
+  clays: ["Gangjin", "Icheon"],
+  capacities_ml: [60, 120],
+}
+
+pub const temple_bowl = FormEntry {
+  name: "Temple bowl",
+  kind: "bowl",
+  clays: ["Gangjin"],
+  capacities_ml: [900],
+  outline: [(0, 60), (10, 104), (35, 142), (70, 160)],
+  wall_mm: 4,
+  glaze_mm: 0.8,
+  floor_mm: 5,
+  foot_mm: 5,
+}
+
 pub const honey_jars = FormEntry {
   name: "Honey jar",
   kind: "jar",
