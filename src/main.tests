@@ -1,24 +1,17 @@
-// These tests run the real main on a simulated machine.
+// These tests run the real main on a simulated machine. The ones here are about its files and exit
+// codes. Those in command/ are about what it says of a studio, with a file for each subject.
 import server/scenarios { CommandResult, check_all_or_nothing, read_file, run_command, write_file }
-import ./command/studios { StudioFile }
+import ./command/checks { check_refused }
+import ./command/studios { ClayEntry, FormEntry, StudioFile, even_cup, even_jar, plain, studio_of }
 
+const example: Str = embed "../examples/studio.json"
+
+// Plays a scene on a machine that has this file as studio.json.
 pub fn with_studio(file: StudioFile, scene: fn()) { with_studio_text(file.text(), scene) }
 
 fn with_studio_text(text: Str, scene: fn()) {
   scenarios.run(main, autostart: false, files: [("studio.json", text)], scene)
 }
-
-const example: Str = embed "../examples/studio.json"
-
-const one_cup = `
-  {"clays": [
-    {"name": "Gangjin", "shrinkage": {"trimming_percent": 5, "fired_percent": 20}}
-  ], "forms": [
-    {"name": "Cup", "kind": "cup", "clays": ["Gangjin"], "capacities_ml": [377.491],
-     "outline": [{"height": 0, "diameter": 88}, {"height": 84, "diameter": 88}],
-     "wall_mm": 4, "glaze_mm": 1, "foot_mm": 4}
-  ]}
-  `
 
 test "each form makes a set in each of its clays, from the largest piece down" with scenarios {
   with_studio_text(example, () => {
@@ -34,21 +27,21 @@ test "each form makes a set in each of its clays, from the largest piece down" w
 }
 
 test "a mistake in the file exits with 1, and says where it is" with scenarios {
-  with_studio_text(one_cup.replace("20", "70"), () => {
-    stderr = "wetsize: line 2: \"clays[0].shrinkage.fired_percent\": must be 0 to 50\n"
-    expect run_command("studio.json") == CommandResult { exit_code: 1, stderr }
-  })
+  check_refused(
+    StudioFile { clays: [ClayEntry { ..plain, shrinkage: (5, 70) }], forms: [even_cup] },
+    `line 2: "clays[0].shrinkage.fired_percent": must be 0 to 50`,
+  )
 }
 
 test "a file that can't be read exits with 2" with scenarios {
-  with_studio_text(one_cup, () => {
+  with_studio(studio_of(even_cup), () => {
     expect run_command("x")
       == CommandResult { exit_code: 2, stderr: "wetsize: \"x\": no such file or folder\n" }
   })
 }
 
 test "--out saves a jar's cards and templates, with its name escaped" with scenarios {
-  with_studio_text(one_cup.replace(`"cup"`, `"jar"`).replace("Cup", "<b>Jar & lid"), () => {
+  with_studio(studio_of(FormEntry { ..even_jar, name: "<b>Jar & lid" }), () => {
     expect run_command("studio.json --out page.html") == run_command("studio.json")
 
     page = read_file("page.html") else panic("it was saved")
@@ -67,15 +60,15 @@ test "--out saves a jar's cards and templates, with its name escaped" with scena
 }
 
 test "--out never replaces the studio's file" with scenarios {
-  with_studio_text(one_cup, () => {
+  with_studio(studio_of(even_cup), () => {
     expect run_command("studio.json --out ./studio.json")
       == CommandResult { exit_code: 2, stderr: "wetsize: --out names the studio's own file\n" }
-    expect read_file("studio.json") == one_cup
+    expect read_file("studio.json") == studio_of(even_cup).text()
   })
 }
 
 test "whatever fails, the page is the old one or the new one" with scenarios {
-  with_studio_text(one_cup, () => {
+  with_studio(studio_of(even_cup), () => {
     write_file("page.html", "old")
     check_all_or_nothing("studio.json --out page.html")
   })
