@@ -2,7 +2,9 @@
 // codes. Those in command/ are about what it says of a studio, with a file for each subject.
 import server/scenarios { CommandResult, check_all_or_nothing, read_file, run_command, write_file }
 import ./command/checks { check_refused }
-import ./command/studios { ClayEntry, FormEntry, StudioFile, even_cup, even_jar, plain, studio_of }
+import ./command/studios {
+  ClayEntry, FormEntry, StudioFile, cylinder, even_cup, even_jar, plain, studio_of,
+}
 
 const example: Str = embed "../examples/studio.json"
 
@@ -60,10 +62,11 @@ test "--out saves a jar's cards and templates, with its name escaped" with scena
 }
 
 test "--out never replaces the studio's file" with scenarios {
-  with_studio(studio_of(even_cup), () => {
+  file = studio_of(each(even_cup, FormEntry { ..cylinder, foot_mm: none }))
+  with_studio(file, () => {
     expect run_command("studio.json --out ./studio.json")
       == CommandResult { exit_code: 2, stderr: "wetsize: --out names the studio's own file\n" }
-    expect read_file("studio.json") == studio_of(even_cup).text()
+    expect read_file("studio.json") == file.text()
   })
 }
 

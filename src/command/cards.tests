@@ -270,3 +270,39 @@ const pedestal_bowl_card = """
 test "hollowing a foot by its card doesn't cut it off a pedestal" with scenarios {
   check_cards(studio_of(pedestal_bowl), pedestal_bowl_card)
 }
+
+const pointed_cup = FormEntry {
+  name: "Pointed cup",
+  kind: "cup",
+  clays: ["Buan"],
+  capacities_ml: [300],
+  outline: [(0, 4), (60, 150)],
+  lines: "straight",
+  wall_mm: 4,
+  glaze_mm: 0.8,
+  floor_mm: 8,
+  foot_mm: 4,
+}
+
+const solid_foot_card = """
+  == Pointed cup in Buan ==
+
+  No. 1: Pointed cup, 300 ml, in Buan
+    Weigh out 328 g of clay.
+    Fired and glazed, it holds 300 ml to the brim.
+    Millimeters           Wet  Trimming  Fired
+    Gauge: mouth, inside  167       159    144
+    Gauge: depth, inside   63        60     54
+    Rim, outside          182       173    156
+    Whole height           77        73     66
+    Wall                    5         4      4
+    Floor                   9         9      8
+    Floor and foot         14        13     12
+    Foot, height            5         4      4
+    Foot, outside           5         4      4
+
+  """
+
+test "a foot that's too narrow to hollow has no row for its inside" with scenarios {
+  check_cards(studio_of(pointed_cup), solid_foot_card)
+}

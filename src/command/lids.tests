@@ -83,6 +83,11 @@ test "a lid that could slide off its jar's mouth is refused" with scenarios {
   })
 }
 
+test "the usual flange is refused in a dished mouth too" with scenarios {
+  jar = FormEntry { ..dish_mouthed_jar, name: "Dish-mouthed jar", clays: ["Buan"], lid: none }
+  check_refused(studio_of(jar), "Dish-mouthed jar, 1300 ml, in Buan: {sliding_reason}")
+}
+
 // Loose lids
 
 const flared_jar_cards = """

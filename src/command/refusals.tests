@@ -4,6 +4,8 @@ import ../main { with_studio }
 import ./checks { check_cards, check_refused, printed_with }
 import ./studios { FormEntry, Number, StudioFile, even_cup, studio_of, written }
 
+const too_large_reason = "no pot of this form up to 2000 mm tall and wide holds that"
+
 const closed_reason =
   "the wall and glaze close this form at its base or neck: widen it there, or thicken the floor"
 
@@ -17,10 +19,21 @@ fn check_holds(file: StudioFile, holds: Str) {
 
 test "one piece that can't be made stops every card" with scenarios {
   tray = FormEntry { ..even_cup, capacities_ml: [377.491, 1_000_000], outline: [(0, 88), (8, 88)] }
-  check_refused(
-    studio_of(tray),
-    "Cup, 1000000 ml, in Plain: no pot of this form up to 2000 mm tall and wide holds that",
-  )
+  check_refused(studio_of(tray), "Cup, 1000000 ml, in Plain: {too_large_reason}")
+}
+
+test "a dish that would be over 2 m wide is told that it's too large" with scenarios {
+  dishes = FormEntry {
+    name: "Dish",
+    kind: "bowl",
+    clays: ["Buan"],
+    capacities_ml: [400, 1_000_000],
+    outline: [(0, 100), (8, 170), (25, 200)],
+    wall_mm: 4,
+    glaze_mm: 0.8,
+  }
+
+  check_refused(studio_of(dishes), "Dish, 1000000 ml, in Buan: {too_large_reason}")
 }
 
 test "a shallow dish with headroom isn't refused as too large" with scenarios {
@@ -42,6 +55,7 @@ test "the studio's own tolerance decides whether a pot is made" with scenarios {
   // Over so thick a floor, no lean makes up for rounding the mouth, and it holds 2.97% too much.
   thimble = FormEntry {
     ..even_cup,
+    name: "Thimble",
     capacities_ml: [3.5],
     outline: [(0, 20), (84, 20)],
     foot_mm: none,
@@ -50,7 +64,7 @@ test "the studio's own tolerance decides whether a pot is made" with scenarios {
 
   check_holds(StudioFile { forms: [thimble], tolerance_percent: 3 }, "3.6 ml to the brim")
 
-  refusal = "Cup, 3.5 ml, in Plain: with this wall and glaze, the closest pot holds 3.604 ml, which isn't within"
+  refusal = "Thimble, 3.5 ml, in Plain: with this wall and glaze, the closest pot holds 3.604 ml, which isn't within"
   check_refused(StudioFile { forms: [thimble], tolerance_percent: 2.9 }, "{refusal} 2.9%")
   check_refused(studio_of(thimble), "{refusal} 2%")
 }

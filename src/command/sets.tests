@@ -214,6 +214,12 @@ test "listed bowls are refused for a rim that's too high" with scenarios {
   check_refused(studio_of(form), high_rim_refusal)
 }
 
+test "a rim that's too high is refused before any bowl is looked for inside" with scenarios {
+  nest = `{"inside": 1, "above_rim_mm": 5}`
+  form = FormEntry { ..temple_bowl, capacities_ml: [900, 710], nest }
+  check_refused(studio_of(form), high_rim_refusal)
+}
+
 test "a form is refused if too few bowls are found" with scenarios {
   check_refused(
     studio_of(FormEntry { ..temple_bowl, nest: `{"inside": 12}` }),
@@ -288,4 +294,119 @@ test "listed bowls are judged by where a wedged foot stops" with scenarios {
     verdict = "A nesting set: the glazed bowls clear each other, and stack 110 mm high."
     expect printed_with("nest") == [verdict] and is_on_page(verdict)
   })
+}
+
+// Several sets in one studio
+
+const three_verdicts_cards = """
+  == Close bowl in Buan ==
+  These bowls don't nest: 66 mm above its base, No. 2 runs into No. 1.
+
+  No. 1: Close bowl, 900 ml, in Buan
+    Weigh out 624 g of clay.
+    Fired and glazed, it holds 900 ml to the brim.
+    Millimeters           Wet  Trimming  Fired
+    Gauge: mouth, inside  181       172    156
+    Gauge: depth, inside   77        73     66
+    Rim, outside          190       181    164
+    Whole height           89        84     76
+    Wall                    5         4      4
+    Floor                   6         6      5
+    Floor and foot         12        11     10
+    Foot, height            6         6      5
+    Foot, outside          72        69     62
+    Foot, inside           63        60     54
+
+  No. 2: Close bowl, 860 ml, in Buan
+    Weigh out 601 g of clay.
+    Fired and glazed, it holds 860 ml to the brim.
+    Millimeters           Wet  Trimming  Fired
+    Gauge: mouth, inside  179       170    154
+    Gauge: depth, inside   76        72     65
+    Rim, outside          188       179    162
+    Whole height           88        83     75
+    Wall                    5         4      4
+    Floor                   6         6      5
+    Floor and foot         12        11     10
+    Foot, height            6         6      5
+    Foot, outside          70        66     60
+    Foot, inside           61        58     52
+
+  == Tall-footed bowl in Buan ==
+  These bowls don't nest: No. 4 goes less than halfway into No. 3.
+
+  No. 3: Tall-footed bowl, 900 ml, in Buan
+    Weigh out 1221 g of clay.
+    Fired and glazed, it holds 900 ml to the brim.
+    Millimeters           Wet  Trimming  Fired
+    Gauge: mouth, inside  181       172    156
+    Gauge: depth, inside   77        73     66
+    Rim, outside          190       181    164
+    Whole height          153       145    131
+    Wall                    5         4      4
+    Floor                   6         6      5
+    Floor and foot         76        72     65
+    Foot, height           70        66     60
+    Foot, outside          72        69     62
+    Foot, inside           63        60     54
+
+  No. 4: Tall-footed bowl, 500 ml, in Buan
+    Weigh out 820 g of clay.
+    Fired and glazed, it holds 500 ml to the brim.
+    Millimeters           Wet  Trimming  Fired
+    Gauge: mouth, inside  149       142    128
+    Gauge: depth, inside   64        61     55
+    Rim, outside          158       150    136
+    Whole height          140       133    120
+    Wall                    5         4      4
+    Floor                   6         6      5
+    Floor and foot         76        72     65
+    Foot, height           70        66     60
+    Foot, outside          59        56     51
+    Foot, inside           49        47     43
+
+  == Well bowl in Buan ==
+  A nesting set: the glazed bowls clear each other, and stack 110 mm high.
+
+  No. 5: Well bowl, 430 ml, in Buan
+    Weigh out 617 g of clay.
+    Fired and glazed, it holds 430 ml to the brim.
+    Millimeters           Wet  Trimming  Fired
+    Gauge: mouth, inside  191       181    164
+    Gauge: depth, inside   68        65     58
+    Rim, outside          206       196    178
+    Whole height           96        91     82
+    Wall                    5         4      4
+    Floor                   5         4      4
+    Floor and foot         28        27     24
+    Foot, height           23        22     20
+    Foot, outside          65        62     56
+    Foot, inside           56        53     48
+
+  No. 6: Well bowl, 235 ml, in Buan
+    Weigh out 422 g of clay.
+    Fired and glazed, it holds 235 ml to the brim.
+    Millimeters           Wet  Trimming  Fired
+    Gauge: mouth, inside  157       149    135
+    Gauge: depth, inside   56        53     48
+    Rim, outside          172       164    148
+    Whole height           84        80     72
+    Wall                    5         4      4
+    Floor                   5         4      4
+    Floor and foot         28        27     24
+    Foot, height           23        22     20
+    Foot, outside          54        51     46
+    Foot, inside           44        42     38
+
+  """
+
+test "each form's set gets its own verdict, and its cards whether or not it nests" with scenarios {
+  bowl = FormEntry { ..temple_bowl, clays: ["Buan"] }
+  forms: List<FormEntry> = [
+    FormEntry { ..bowl, name: "Close bowl", capacities_ml: [860, 900] },
+    FormEntry { ..bowl, name: "Tall-footed bowl", capacities_ml: [500, 900], foot_mm: 60 },
+    FormEntry { ..well_bowl, name: "Well bowl", capacities_ml: [430, 235], nest: none },
+  ]
+
+  check_cards(StudioFile { forms }, three_verdicts_cards)
 }

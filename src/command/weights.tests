@@ -5,7 +5,7 @@ import ../plan { plan }
 import ../report { report }
 import ../studio
 import ../weighing { ScaleStep }
-import ./checks { check_refused, is_on_page, printed_with }
+import ./checks { check_cards, check_refused, is_on_page, printed_with }
 import ./studios {
   ClayEntry, FormEntry, Number, StudioFile, even_jar, flared_jars, flat_lipped_dishes,
   four_tea_cups, honey_jars, plain, studio_of, tea_cup, temple_bowl,
@@ -96,6 +96,30 @@ test "a basin is weighed in whole kilograms" with scenarios {
 test "a coarse step never leaves a cup short of clay" with scenarios {
   // These are 154, 103, 137 and 92 g with their waste, and 128, 86, 114 and 77 g without it.
   check_weights(studio_of(four_tea_cups), 100, [200, 100, 200, 100])
+}
+
+const stepped_up_card = """
+  == Tea cup in Icheon ==
+
+  No. 1: Tea cup, 120 ml, in Icheon
+    Weigh out 200 g of clay.
+    Fired and glazed, it holds 120 ml with its headroom.
+    Millimeters           Wet  Trimming  Fired
+    Gauge: mouth, inside   83        79     73
+    Gauge: depth, inside   54        52     48
+    Rim, outside           90        86     79
+    Whole height           64        61     57
+    Wall                    3         3      3
+    Floor                   5         4      4
+    Floor and foot         10        10      9
+    Foot, height            6         5      5
+    Foot, outside          39        38     35
+    Foot, inside           33        31     29
+
+  """
+
+test "a card doesn't remark on a weight that went to the step above" with scenarios {
+  check_cards(StudioFile { forms: [icheon_tea_cup], scale_step_g: 100 }, stepped_up_card)
 }
 
 test "a lid that's under half a step still gets clay" with scenarios {
