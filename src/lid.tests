@@ -1,6 +1,6 @@
 import ./form { Capacity, Length, LidStyle, Play, Thickness }
 import ./ruler { distance_to, thinnest_wall }
-import ./samples { Shape, clay_losing, form_of, plain_clay }
+import ./samples { Shape, clay_losing, form_of, plain_clay, profile_of }
 import ./sizing
 
 fn jar_form(marks: [(Int, Int)], style: LidStyle = LidStyle {}) -> Form {
@@ -107,10 +107,7 @@ test "a usual lid isn't refused, on a lip that turns in or out" {
 
 test "the wall counts where the flange ends between two points" {
   // This jar's inside is one straight line, from 20 mm at the floor to 40 mm at the rim.
-  cone = Profile {
-    points: [Point { radius: 20_000, height: 0 }, Point { radius: 40_000, height: 40_000 }],
-  }
-
+  cone = profile_of([(20_000, 0), (40_000, 40_000)])
   expect narrowest_above(cone, 30_001) == Radius { down: 35_000, up: 35_001 }
 
   // The flange and its margins reach 9.5 mm down, where the mouth is 70.5 mm.
@@ -122,10 +119,7 @@ test "the wall counts where the flange ends between two points" {
 // Measures a 65 mm flange in a mouth that flares from a radius of 20 mm to this one, over 24 mm.
 // The flange is 6 mm deep, the glazes take 4 mm, and the lid may shift 3.
 fn shift_in_flare(rim_radius: Microns) -> WholeMm? {
-  rib = Profile {
-    points: [Point { radius: 20_000, height: 0 }, Point { radius: rim_radius, height: 24_000 }],
-  }
-
+  rib = profile_of([(20_000, 0), (rim_radius, 24_000)])
   jar = Pot { clay: clay_losing(0, 0), rib, trimmed: rib.leaned(5000, 5000) }
   flange = Calipers { wet: 1, trimming: 1, fired: 65 }
   Lid { pot: jar, flange, cover: flange }.loose_shift(jar, jar_form([(0, 50), (40, 90)]))

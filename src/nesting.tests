@@ -1,8 +1,8 @@
 import ./form { Capacity, Glaze, Length }
 import ./outline { Lines }
-import ./profile { Point, Profile }
+import ./profile { Profile }
 import ./ruler { distance_to, radii_at }
-import ./samples { Shape, clay_losing, form_of, plain_clay }
+import ./samples { Shape, clay_losing, cylinder, form_of, plain_clay, profile_of }
 import ./sizing
 
 // Returns an upright bowl with a wall and a floor of 4 mm, on a foot of 4 mm, which doesn't shrink.
@@ -15,10 +15,6 @@ fn upright(radius_mm: Int, height_mm: Int, glaze_mm: Glaze) -> Bowl {
   }
 
   Bowl.of(Form { ..Shape.beaker.form(), glaze_mm }, pot)
-}
-
-fn cylinder(radius: Microns, height: Microns) -> Profile {
-  Profile { points: [Point { radius, height: 0 }, Point { radius, height }] }
 }
 
 fn judged(form: Form, capacities: [Capacity]) -> Verdict {
@@ -83,10 +79,7 @@ test "a rim's rise is measured from the bare rim of the bowl that it sits in" {
 
 test "a bowl that stands on the wall has its rim that much higher" {
   // This cone's inside is as wide as the small foot at 20 mm above its floor.
-  rib = Profile {
-    points: [Point { radius: 20_000, height: 0 }, Point { radius: 60_000, height: 40_000 }],
-  }
-
+  rib = profile_of([(20_000, 0), (60_000, 40_000)])
   pot = Pot { clay: clay_losing(0, 0), rib, trimmed: cylinder(66_000, 48_000) }
   cone = Bowl.of(Form { ..Shape.beaker.form(), glaze_mm: 0 }, pot)
   expect high_rim([cone, upright(40, 30, 0)], 0) == HighRim { inner: 1, rise: 10_000 }

@@ -1,10 +1,5 @@
 import ./clay { Shrinkage }
-import ./profile { Point }
-import ./samples { clay_losing }
-
-fn cylinder(radius: Microns, height: Microns) -> Profile {
-  Profile { points: [Point { radius, height: 0 }, Point { radius, height }] }
-}
+import ./samples { clay_losing, cylinder, profile_of }
 
 // When it's wet, this is 110 mm wide and high, with a hollow that's 100 mm wide and deep.
 fn beaker() -> Pot {
@@ -26,14 +21,8 @@ test "a pot holds what's left after shrinkage, glaze and headroom" {
 // Returns a pot that doesn't shrink, whose foot is 50 mm in radius and 5 mm high. Above that, its
 // outside runs straight to this point and then upright.
 fn on_pedestal(radius: Microns, height: Microns) -> Pot {
-  points: List<Point> = [
-    Point { radius: 50_000, height: 0 },
-    Point { radius: 50_000, height: 5000 },
-    Point { radius, height },
-    Point { radius, height: 100_000 },
-  ]
-
-  Pot { clay: clay_losing(0, 0), rib: cylinder(1000, 1000), trimmed: Profile { points } }
+  trimmed = profile_of([(50_000, 0), (50_000, 5000), (radius, height), (radius, 100_000)])
+  Pot { clay: clay_losing(0, 0), rib: cylinder(1000, 1000), trimmed }
 }
 
 test "a foot ring is as thick as the wall, unless that leaves over 0.1 mm less above it" {

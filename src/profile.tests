@@ -1,16 +1,11 @@
 import ./clay { Shrinkage }
 import ./pot { Pot }
 import ./ruler { distance_to, thinnest_wall }
-import ./samples { clay_losing }
+import ./samples { clay_losing, profile_of }
 
 // Takes each point's radius and height in millimeters.
 fn drawn(points: [(Int, Int)]) -> Profile {
-  Profile {
-    points: points.map(((radius, height)) => Point {
-      radius: radius * 1000,
-      height: height * 1000,
-    }),
-  }
+  profile_of(points.map(((radius, height)) => (radius * 1000, height * 1000)))
 }
 
 test "volumes match the formulas for a cylinder and a cone" {

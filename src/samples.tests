@@ -1,7 +1,9 @@
-// Clays and forms that several modules' tests use.
+// Clays, forms and surfaces that several modules' tests use.
 import ./clay { Clay, Loss, Shrinkage }
 import ./form { Form }
 import ./outline { Diameter, Height, Mark, Outline }
+import ./profile { Point, Profile }
+import ./units { Microns }
 
 pub const plain_clay = Clay {
   name: "Plain",
@@ -54,4 +56,13 @@ pub fn Shape.form(self) -> Form {
     :moon_jar => [(0, 80), (95, 190), (175, 100), (190, 96)][..]
     :plum_vase => [(0, 100), (60, 96), (220, 190), (280, 70), (300, 70)][..]
   })
+}
+
+// Takes each point's radius and height, in the order of a Point's fields.
+pub fn profile_of(points: [(Microns, Microns)]) -> Profile {
+  Profile { points: points.map(((radius, height)) => Point { radius, height }) }
+}
+
+pub fn cylinder(radius: Microns, height: Microns) -> Profile {
+  profile_of([(radius, 0), (radius, height)])
 }
