@@ -7,7 +7,11 @@ import collections
 import itertools
 import random
 
-from measure_page import check_piece_rows, clay_around, drawn_clay, print_page, read_cards, read_templates, resized, widest
+from shared.geometry import resized, widest
+from shared.page import read_cards, read_templates
+from shared.program import print_page
+from shared.rows import check_piece_rows, clay_around
+from shared.studios import drawn_clay
 
 checked = collections.Counter()
 

@@ -6,7 +6,9 @@ It tries each outline with no foot, a foot that's lower than the glaze is thick,
 import collections
 import itertools
 
-from measure_page import print_page, read_templates, stand
+from shared.page import read_templates
+from shared.program import print_page
+from shared.stacking import stand
 
 OUTLINES = {
     "round": ("smooth", [(0, 60), (10, 104), (35, 142), (70, 160)]),

@@ -4,205 +4,26 @@
 It reads the templates and cards out of the HTML, shrinks them by the studio's figures, and checks
 the rules in NOTES.md, for the example and for some studios that are drawn from a fixed seed.
 """
-import bisect
 import collections
-import json
 import math
-import os
-import pathlib
 import random
 import re
-import subprocess
 
-EXAMPLE = pathlib.Path(__file__).resolve().parent.parent / "examples" / "studio.json"
-STAGES = ["wet", "trimming", "fired"]
+from shared.geometry import Glazed, heights, resized, widest
+from shared.page import read_cards, read_templates
+from shared.program import print_page
+from shared.rows import at_each_stage, check_piece_rows, check_rows
+from shared.stacking import stand
+from shared.studios import example
+
 DEFAULT_LID = {"play_mm": 0.5, "flange_mm": 6, "overhang_mm": 2, "rise_mm": 8}
 checked = collections.Counter()
-
-
-def read_points(svg, tag):
-    return [tuple(map(float, pair.split(","))) for pair in re.search(f'<{tag} points="(.*?)"', svg)[1].split()]
-
-
-def read_templates(page):
-    """Returns each template's working edge, as (radius, height) in printed millimeters."""
-    parts = collections.defaultdict(list)
-    for name, svg in re.findall(r"<figcaption>([^:<]*).*?(<svg.*?</svg>)", page, re.S):
-        parts[name].append(svg)
-
-    templates = {}
-    for name, svgs in parts.items():
-        edge, cutout = read_points(svgs[0], "polyline"), read_points(svgs[0], "polygon")
-        assert cutout[: len(edge)] == edge, f"{name} isn't cut along its working edge"
-        assert all(read_points(svg, "polyline") == edge for svg in svgs), f"{name}'s parts differ"
-        check_windows(name, [read_window(name, svg) for svg in svgs], cutout)
-        templates[name] = [(x, edge[0][1] - y) for x, y in edge]
-    return templates
-
-
-def read_window(name, svg):
-    width, height, box = re.search(r'width="(\d+)mm" height="(\d+)mm" viewBox="(.*?)"', svg).groups()
-    assert box.split()[2:] == [width, height], f"{name} isn't full size"
-    assert int(width) <= 186 and int(height) <= 250, f"{name} doesn't fit the paper"
-    x, y = map(int, box.split()[:2])
-    return (x, x + int(width)), (y, y + int(height))
-
-
-def check_windows(name, windows, cutout):
-    """Checks that a template's parts make a full grid, which overlaps and has the whole cutout."""
-    columns, rows = (sorted(set(spans)) for spans in zip(*windows))
-    assert windows == [(column, row) for row in rows for column in columns], f"{name} lacks a part"
-    for spans, places in zip((columns, rows), zip(*cutout)):
-        assert spans[0][0] < min(places) and max(places) < spans[-1][1], f"{name} runs off the paper"
-        assert all(before[1] - after[0] == 10 for before, after in zip(spans, spans[1:]))
-    checked["templates in parts"] += len(windows) > 1
-
-
-Card = collections.namedtuple("Card", "grams holds rows")
-
-
-def read_card(text, row_pattern):
-    """`int` refuses any length that isn't whole."""
-    holds = re.search(r"it holds ([\d.]+) ml", text)
-    rows = {label: [int(cell) for cell in cells] for label, *cells in re.findall(row_pattern, text)}
-    return Card(int(re.search(r"Weigh out (\d+) g", text)[1]), holds and float(holds[1]), rows)
-
-
-def read_cards(page, printed):
-    """Returns each card, which has to be the same on the page and in the terminal."""
-    row = r"<tr><td>(.*?)</td><td>(.*?)</td><td>(.*?)</td><td>(.*?)</td>"
-    cards = {title: read_card(card, row) for title, card in re.findall(r"<h3>(.*?):(.*?)</table>", page, re.S)}
-    blocks = re.findall(r"^((?:Lid for )?No\. \d+):(.*?\n)$", printed + "\n", re.S | re.M)
-    assert cards == {title: read_card(card, r"  (.*?) +(\d+) +(\d+) +(\d+)\n") for title, card in blocks}
-    return cards
-
-
-def left(clay, stage):
-    """Returns the shares of the wet width and height that are left at a stage."""
-    figures = clay["shrinkage"], clay.get("height_shrinkage", clay["shrinkage"])
-    return [1 if stage == "wet" else 1 - each[stage + "_percent"] / 100 for each in figures]
-
-
-def resized(edge, clay, start, end):
-    across, up = (after / before for after, before in zip(left(clay, end), left(clay, start)))
-    return [(radius * across, height * up) for radius, height in edge]
 
 
 def volume(edge):
     """Returns milliliters, by Simpson's rule on each line."""
     lines = zip(edge, edge[1:])
     return sum(math.pi * (y - v) * (u * u + (u + x) ** 2 + x * x) / 6 for (u, v), (x, y) in lines) / 1000
-
-
-class Glazed:
-    """A surface as closely spaced dots, each with a ball of glaze on it. `side` is 1 for outside."""
-
-    def __init__(self, edge, glaze, side):
-        self.glaze, self.side, self.dots = glaze, side, []
-        for (u, v), (x, y) in zip(edge, edge[1:]):
-            steps = 1 + int(math.hypot(x - u, y - v) / 0.05)
-            self.dots += [(v + (y - v) * i / steps, u + (x - u) * i / steps) for i in range(steps)]
-        self.dots.append(edge[-1][::-1])
-        self.top = edge[-1][1]
-
-    def radius(self, height):
-        low, high = (bisect.bisect(self.dots, (height + way * self.glaze,)) for way in (-1, 1))
-        reaches = [
-            self.side * radius + math.sqrt(max(self.glaze**2 - (at - height) ** 2, 0))
-            for at, radius in self.dots[low:high]
-        ]
-        return self.side * max([self.side * self.bare_radius(height), *reaches])
-
-    def bare_radius(self, height):
-        above = bisect.bisect(self.dots, (height,))
-        if above in (0, len(self.dots)):
-            return self.dots[max(above - 1, 0)][1]
-        (v, u), (y, x) = self.dots[above - 1 : above + 1]
-        return u + (x - u) * (height - v) / (y - v)
-
-
-def heights(low, high, steps=300):
-    return [low + (high - low) * i / steps for i in range(steps + 1)]
-
-
-def widest(edge):
-    return 2 * max(radius for radius, _ in edge)
-
-
-def belly_of(form, inside, outside):
-    """Returns the widest that a fired outside gets within a wall's thickness of the inside's widest."""
-    floor, surface = outside[-1][1] - inside[-1][1], Glazed(outside, 0, 1)
-    middles = [floor + height for radius, height in inside if 2 * radius == widest(inside)]
-    low_and_high = [(middle - form["wall_mm"], middle + form["wall_mm"]) for middle in middles]
-    radii = [surface.bare_radius(end) for ends in low_and_high for end in ends]
-    radii += [radius for radius, height in outside if any(low <= height <= high for low, high in low_and_high)]
-    return 2 * max(radii)
-
-
-def distance_to(edge, radius, height):
-    distances = []
-    for (u, v), (x, y) in zip(edge, edge[1:]):
-        along = ((radius - u) * (x - u) + (height - v) * (y - v)) / ((x - u) ** 2 + (y - v) ** 2 or 1)
-        along = min(max(along, 0), 1)
-        distances.append(math.hypot(u + along * (x - u) - radius, v + along * (y - v) - height))
-    return min(distances)
-
-
-def last_where(is_true, low, high):
-    """Finds by bisection where something stops being true. Returns `low` if it never is."""
-    while abs(high - low) > 1e-6:
-        middle = (low + high) / 2
-        low, high = (middle, high) if is_true(middle) else (low, middle)
-    return low
-
-
-def clay_around(outside, radius, depth):
-    """Returns the least clay, in any direction, between the outside and an upright hollow in its foot."""
-    over_roof = [abs(height - depth) for at, height in outside if at <= radius]
-    return min([distance_to(outside, radius, depth), *over_roof])
-
-
-def foot_hollow_of(form, outside):
-    """Returns the diameter of the hollow in a fired foot, or None if it's solid."""
-    (base, _), wall, depth = outside[0], form["wall_mm"], form.get("foot_mm", 0)
-    radius = base - wall
-    if clay_around(outside, radius, depth) < wall - 0.1:
-        radius = last_where(lambda tried: clay_around(outside, tried, depth) >= wall, 0, radius)
-    return 2 * radius if radius >= 0.25 else None
-
-
-def at_each_stage(clay, rib, trimmed):
-    """Yields the inside, the outside, and what a fired width and a fired height of 1 measure."""
-    for stage in STAGES:
-        [unit] = resized([(1, 1)], clay, "fired", stage)
-        yield resized(rib, clay, "wet", stage), resized(trimmed, clay, "trimming", stage), *unit
-
-
-def check_rows(rows, measured):
-    """Checks that there's a row for each length that was measured at each stage, and no other."""
-    assert list(rows) == list(measured[0]), f"the rows are {list(rows)}"
-    for label, figures in rows.items():
-        lengths = [stage[label] for stage in measured]
-        assert all(abs(a - b) <= 0.503 for a, b in zip(figures, lengths)), f"{label}: {figures}, {lengths}"
-
-
-def piece_lengths(form, belly, foot_hollow, inside, outside, across, up):
-    lengths = {"Gauge: mouth, inside": 2 * inside[-1][0], "Gauge: depth, inside": inside[-1][1]}
-    if belly:
-        lengths |= {"Belly, inside": widest(inside), "Belly, outside": belly * across}
-
-    # An outside template starts with its upright foot, even if that has no height.
-    (base, _), (top_of_foot, foot) = outside[:2]
-    assert base == top_of_foot and abs(foot / up - form.get("foot_mm", 0)) < 0.003
-    below = outside[-1][1] - inside[-1][1]
-    assert abs((below - foot) / up - form.get("floor_mm", form["wall_mm"])) < 0.005
-    wall = form["wall_mm"] * across
-    lengths |= {"Rim, outside": 2 * outside[-1][0], "Whole height": outside[-1][1], "Wall": wall, "Floor": below - foot}
-    if foot == 0:
-        return lengths | {"Base, outside": 2 * base}
-
-    lengths |= {"Floor and foot": below, "Foot, height": foot, "Foot, outside": 2 * base}
-    return lengths | ({"Foot, inside": foot_hollow * across} if foot_hollow else {})
 
 
 def lid_lengths(inside, outside, _across, _up):
@@ -241,16 +62,6 @@ def check_weight(studio, card, rib, trimmed, clay):
     assert card.grams in allowed, f"it needs {grams} g, and not {card.grams}"
     checked["weights rounded down"] += card.grams < grams - 1
     checked["weights kept from falling short"] += card.grams - grams > step / 2 + 1.1
-
-
-def check_piece_rows(form, clay, card, rib, trimmed):
-    stages = list(at_each_stage(clay, rib, trimmed))
-    inside, outside, *_ = stages[-1]
-    diameters = [mark["diameter"] for mark in form["outline"]]
-    has_belly = diameters != sorted(diameters) and widest(rib) - 2 * rib[-1][0] > 0.499
-    belly = belly_of(form, inside, outside) if has_belly else None
-    foot_hollow = foot_hollow_of(form, outside)
-    check_rows(card.rows, [piece_lengths(form, belly, foot_hollow, *stage) for stage in stages])
 
 
 def check_piece(studio, form, clay, wanted, card, rib, trimmed):
@@ -304,51 +115,11 @@ def check_lid(studio, form, clay, card, jar_rib, jar_trimmed, rib, trimmed):
     checked["lids"] += 1
 
 
-def seat_of(foot_radius, large):
-    """Lowers a foot into a bowl, and returns the height at which it stops."""
-    levels = heights(large.top + large.glaze, large.glaze, 1000)
-    for passed, stopped in zip(levels, levels[1:]):
-        if large.radius(stopped) < foot_radius:
-            while passed - stopped > 1e-5:
-                middle = (passed + stopped) / 2
-                passed, stopped = (passed, middle) if large.radius(middle) < foot_radius else (middle, stopped)
-            return passed
-    return large.glaze
-
-
-def stand(form, clay, large_rib, small_trimmed, slack=0):
-    """Lowers the small bowl into the large one, with its foot narrower and lower by `slack`.
-
-    Returns the smallest gap between their glazes on the way, and the share of its body that's in.
-    """
-    glaze = form["glaze_mm"]
-    large = Glazed(resized(large_rib, clay, "wet", "fired"), glaze, -1)
-    small = Glazed(resized(small_trimmed, clay, "trimming", "fired"), glaze, 1)
-    seat = seat_of(small.dots[0][1] - slack, large) - slack
-    bottom, top = max(form.get("foot_mm", 0) - glaze, 0), small.top + glaze
-
-    # Each height of the small bowl has passed all of the large one that's above it.
-    gap = opening = math.inf
-    for level in sorted([top, *heights(large.top + glaze - seat, bottom, 1000)], reverse=True):
-        if seat + level > large.top + glaze + 1e-9:
-            continue
-        opening = min(opening, large.radius(seat + level))
-        if bottom - 1e-9 <= level <= top:
-            gap = min(gap, opening - small.radius(level))
-    return gap, (large.top + glaze - seat - bottom) / (top - bottom)
-
-
-def print_page(studio):
-    """Returns the page, and what's printed in the terminal."""
-    pathlib.Path("studio.json").write_text(json.dumps(studio))
-    printed = subprocess.check_output([os.environ["PROGRAM"], "studio.json", "-o", "page.html"], encoding="utf-8")
-    return pathlib.Path("page.html").read_text(encoding="utf-8"), printed
-
-
 def check_studio(studio):
     page, printed = print_page(studio)
     templates, cards, sections = read_templates(page), read_cards(page, printed), iter(page.split("<section>")[1:])
     clays = {clay["name"]: clay for clay in studio["clays"]}
+    checked["templates in parts"] += len(re.findall(r": row 1 of \d+, column 1 of", page))
     number = 0
     for form in studio["forms"]:
         for clay in (clays[name] for name in form["clays"]):
@@ -372,13 +143,8 @@ def check_studio(studio):
                 checked["nesting" if nests else "not nesting"] += 1
 
 
-def drawn_clay(draw):
-    across, up = ({"trimming_percent": draw.randint(2, 8), "fired_percent": draw.randint(8, 22)} for _ in range(2))
-    return {"name": "Clay", "shrinkage": across, "height_shrinkage": up}
-
-
 def drawn_studio(draw):
-    studio = json.loads(EXAMPLE.read_text(encoding="utf-8"))
+    studio = example()
     for clay in studio["clays"]:
         clay["shrinkage"] = {"trimming_percent": draw.randint(2, 8), "fired_percent": draw.randint(8, 22)}
     for form in studio["forms"]:
@@ -416,7 +182,7 @@ def angular_studio():
         {"name": name, "outline": [{"height": height, "diameter": width} for height, width in marks], **common}
         for name, marks in outlines.items()
     ]
-    return json.loads(EXAMPLE.read_text(encoding="utf-8")) | {"tolerance_percent": 0.01, "forms": forms}
+    return example() | {"tolerance_percent": 0.01, "forms": forms}
 
 
 def upright_studio():
@@ -427,21 +193,20 @@ def upright_studio():
         {"name": kind, "kind": kind, "capacities_ml": [*range(150, 400, 10)], **common}
         for kind in ["cup", "jar"]
     ]
-    return json.loads(EXAMPLE.read_text(encoding="utf-8")) | {"forms": forms}
+    return example() | {"forms": forms}
 
 
-if __name__ == "__main__":
-    check_studio(angular_studio())
-    check_studio(upright_studio())
-    check_studio(json.loads(EXAMPLE.read_text(encoding="utf-8")))
-    draw = random.Random(1)
-    for _ in range(20):
-        check_studio(drawn_studio(draw))
-    for _ in range(10):
-        check_studio(with_own_figures(drawn_studio(draw), draw))
-    for step, waste in [(2, 0), (7, 20), (10, 1), (25, 500), (50, 20), (50, 5), (333, 20), (1000, 20)]:
-        check_studio(drawn_studio(draw) | {"scale_step_g": step, "waste_percent": waste})
-    kinds = ["pieces", "lids", "nesting", "not nesting", "templates in parts"]
-    kinds += ["weights rounded down", "weights kept from falling short"]
-    assert all(checked[kind] >= 3 for kind in kinds), checked
-    print(dict(checked))
+check_studio(angular_studio())
+check_studio(upright_studio())
+check_studio(example())
+draw = random.Random(1)
+for _ in range(20):
+    check_studio(drawn_studio(draw))
+for _ in range(10):
+    check_studio(with_own_figures(drawn_studio(draw), draw))
+for step, waste in [(2, 0), (7, 20), (10, 1), (25, 500), (50, 20), (50, 5), (333, 20), (1000, 20)]:
+    check_studio(drawn_studio(draw) | {"scale_step_g": step, "waste_percent": waste})
+kinds = ["pieces", "lids", "nesting", "not nesting", "templates in parts"]
+kinds += ["weights rounded down", "weights kept from falling short"]
+assert all(checked[kind] >= 3 for kind in kinds), checked
+print(dict(checked))

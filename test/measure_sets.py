@@ -11,7 +11,10 @@ import random
 import re
 import subprocess
 
-from measure_page import EXAMPLE, Glazed, read_templates, resized, seat_of
+from shared.geometry import Glazed, resized
+from shared.page import read_templates
+from shared.stacking import seat_of
+from shared.studios import example
 
 OUTLINES = [
     [(0, 60), (10, 104), (35, 142), (70, 160)],
@@ -22,7 +25,7 @@ OUTLINES = [
     [(0, 60), (40, 140), (60, 130)],
     [(0, 1), (60, 100)],
 ]
-CLAYS = {clay["name"]: clay for clay in json.loads(EXAMPLE.read_text(encoding="utf-8"))["clays"]}
+CLAYS = {clay["name"]: clay for clay in example()["clays"]}
 
 # A rim is measured here to within this, either way.
 SLACK = 0.02

@@ -12,7 +12,10 @@ import random
 import re
 import subprocess
 
-from measure_page import distance_to, drawn_clay, last_where, print_page, read_templates, resized
+from shared.geometry import distance_to, last_where, resized
+from shared.page import read_templates
+from shared.program import print_page
+from shared.studios import drawn_clay
 
 # The program's fired heights are whole microns. A stack's top is rounded up to a slice.
 SLACK = 0.003

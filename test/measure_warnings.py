@@ -8,7 +8,10 @@ import random
 import re
 import subprocess
 
-from measure_page import Glazed, drawn_clay, print_page, read_cards, read_templates, resized
+from shared.geometry import Glazed, resized
+from shared.page import read_cards, read_templates
+from shared.program import print_page
+from shared.studios import drawn_clay
 
 THIN_LIP = r"Thin lip: fired, its outer (\d+) mm is under half as thick as the wall\."
 LOOSE_LID = r"Loose lid: fired, it can shift (\d+) mm from side to side\."
