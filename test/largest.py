@@ -1,11 +1,9 @@
 #!/usr/bin/env python3
 """Runs the largest pots, a finely traced outline, a long set and a long search through the built program."""
-import json
 import math
-import os
-import pathlib
 import re
-import subprocess
+
+from shared.program import make
 
 bowl = [{"height": 0, "diameter": 60}, {"height": 20, "diameter": 120}, {"height": 80, "diameter": 150}]
 traced = [{"height": i, "diameter": round(9000 + 8000 * math.sin(i / 6500), 3)} for i in range(20_000)]
@@ -20,9 +18,7 @@ studio = {
     ],
 }
 
-pathlib.Path("studio.json").write_text(json.dumps(studio))
-command = [os.environ["PROGRAM"], "studio.json", "--out", "page.html"]
-cards = subprocess.run(command, check=True, stdout=subprocess.PIPE, text=True, timeout=120).stdout
+page, cards = make(studio)
 
 # At this size, a micron of radius is more than a milliliter.
 pairs = re.findall(r"^No\. .*, (\d+) ml, .*\n.*\n.* holds ([\d.]+) ml", cards, re.M)
@@ -30,11 +26,10 @@ assert len(pairs) == 304
 assert all(abs(float(holds) / int(wanted) - 1) < 0.0001 for wanted, holds in pairs)
 assert cards.count("A nesting set") == 1 and cards.count("don't nest") == 1
 assert "No. 304: Many, 100 ml" in cards
-assert pathlib.Path("page.html").read_text(encoding="utf-8").endswith("</html>\n")
+assert page.endswith("</html>\n")
 
 # The coarsest scale changes the weights and nothing else, even with the most waste.
-pathlib.Path("studio.json").write_text(json.dumps(studio | {"scale_step_g": 1000, "waste_percent": 500}))
-stepped = subprocess.run(command, check=True, stdout=subprocess.PIPE, text=True, timeout=120).stdout
+_, stepped = make(studio | {"scale_step_g": 1000, "waste_percent": 500})
 weight = re.compile(r"Weigh out (\d+) g")
 assert weight.sub("", stepped) == weight.sub("", cards)
 assert all(int(grams) > 0 and int(grams) % 1000 == 0 for grams in weight.findall(stepped))
@@ -42,8 +37,7 @@ assert all(int(grams) > 0 and int(grams) % 1000 == 0 for grams in weight.findall
 # The most bowls that can be asked for, at the largest step. Most of the 1,000 steps are tried.
 nest = {"inside": 12, "outside": 12, "step_ml": 1000, "above_rim_mm": 500}
 vats = {"name": "Vat", "kind": "bowl", "outline": bowl, "capacities_ml": [300_000], "nest": nest, **common}
-pathlib.Path("studio.json").write_text(json.dumps(studio | {"forms": [vats], "nesting_gap_mm": 10}))
-cards = subprocess.run(command, check=True, stdout=subprocess.PIPE, text=True, timeout=120).stdout
+_, cards = make(studio | {"forms": [vats], "nesting_gap_mm": 10})
 found = [int(each) for each in re.search(r"^Found to nest: (.*) ml\.$", cards, re.M)[1].split(", ")]
 assert re.findall(r"^No\. \d+: Vat, (\d+) ml", cards, re.M) == [*map(str, [*found[:12], 300_000, *found[12:]])]
 assert len(found) == 24 and found[0] - found[-1] > 700_000 and "A nesting set" in cards, found

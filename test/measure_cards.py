@@ -9,7 +9,7 @@ import random
 
 from shared.geometry import resized, widest
 from shared.page import read_cards, read_templates
-from shared.program import print_page
+from shared.program import make
 from shared.rows import check_piece_rows, clay_around
 from shared.studios import drawn_clay
 
@@ -17,7 +17,7 @@ checked = collections.Counter()
 
 
 def check_form(form, clay):
-    page, printed = print_page({"clays": [clay], "forms": [form]})
+    page, printed = make({"clays": [clay], "forms": [form]})
     templates, card = read_templates(page), read_cards(page, printed)["No. 1"]
     check_piece_rows(form, clay, card, templates["No. 1, wet inside"], templates["No. 1, trimming"])
 

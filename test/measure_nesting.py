@@ -7,7 +7,7 @@ import collections
 import itertools
 
 from shared.page import read_templates
-from shared.program import print_page
+from shared.program import make
 from shared.stacking import stand
 
 OUTLINES = {
@@ -36,7 +36,7 @@ checked = collections.Counter()
 
 def page_for(form, gap, small_ml):
     form = form | {"capacities_ml": [LARGE_ML, small_ml]}
-    return print_page({"clays": [CLAY], "forms": [form], "nesting_gap_mm": gap})[0]
+    return make({"clays": [CLAY], "forms": [form], "nesting_gap_mm": gap})[0]
 
 
 def nests(form, gap, small_ml):

@@ -11,7 +11,7 @@ import re
 
 from shared.geometry import Glazed, heights, resized, widest
 from shared.page import read_cards, read_templates
-from shared.program import print_page
+from shared.program import make
 from shared.rows import at_each_stage, check_piece_rows, check_rows
 from shared.stacking import stand
 from shared.studios import example
@@ -116,7 +116,7 @@ def check_lid(studio, form, clay, card, jar_rib, jar_trimmed, rib, trimmed):
 
 
 def check_studio(studio):
-    page, printed = print_page(studio)
+    page, printed = make(studio)
     templates, cards, sections = read_templates(page), read_cards(page, printed), iter(page.split("<section>")[1:])
     clays = {clay["name"]: clay for clay in studio["clays"]}
     checked["templates in parts"] += len(re.findall(r": row 1 of \d+, column 1 of", page))

@@ -4,15 +4,12 @@
 `nest` has to give the same cards and page, or the same refusal. Rims are measured on the page.
 """
 import collections
-import json
-import os
-import pathlib
 import random
 import re
-import subprocess
 
 from shared.geometry import Glazed, resized
 from shared.page import read_templates
+from shared.program import Run, run
 from shared.stacking import seat_of
 from shared.studios import example
 
@@ -29,17 +26,11 @@ CLAYS = {clay["name"]: clay for clay in example()["clays"]}
 
 # A rim is measured here to within this, either way.
 SLACK = 0.02
-Run = collections.namedtuple("Run", "code cards error page")
 checked = collections.Counter()
 
 
-def run(form, **changes):
-    pathlib.Path("studio.json").write_text(json.dumps({"clays": [*CLAYS.values()], "forms": [form | changes]}))
-    page = pathlib.Path("page.html")
-    page.unlink(missing_ok=True)
-    done = subprocess.run([os.environ["PROGRAM"], "studio.json", "-o", page], capture_output=True, encoding="utf-8")
-    assert done.returncode in (0, 1) and page.exists() == (done.returncode == 0), (done, form)
-    return Run(done.returncode, done.stdout, done.stderr, page.exists() and page.read_text(encoding="utf-8"))
+def run_form(form, **changes):
+    return run({"clays": [*CLAYS.values()], "forms": [form | changes]})
 
 
 def highest_rise(form, clay, page, count, slack):
@@ -56,25 +47,25 @@ def highest_rise(form, clay, page, count, slack):
 
 def fits_in(form, nest, clay, capacities):
     form = form | {"clays": [clay], "capacities_ml": capacities}
-    by_hand = run(form)
+    by_hand = run_form(form)
     if by_hand.code != 0 or len(capacities) == 1:
         return by_hand.code == 0
-    if "A nesting set" not in by_hand.cards or "above_rim_mm" not in nest:
-        return "A nesting set" in by_hand.cards
+    if "A nesting set" not in by_hand.printed or "above_rim_mm" not in nest:
+        return "A nesting set" in by_hand.printed
 
     low, high = (highest_rise(form, CLAYS[clay], by_hand.page, len(capacities), s) for s in (SLACK, -SLACK))
     if low <= nest["above_rim_mm"] < high:
         # It's too close to measure on the page, so the program judges these as listed bowls.
         checked["too close to measure"] += 1
-        return "don't fit together" not in run(form, nest=nest).error
+        return "don't fit together" not in run_form(form, nest=nest).error
     checked["high rims"] += low > nest["above_rim_mm"]
     return high <= nest["above_rim_mm"]
 
 
 def check(form, nest):
     """Returns how the search ended."""
-    got, listed = run(form, nest=nest), form["capacities_ml"]
-    if (by_hand := run(form)).code != 0:
+    got, listed = run_form(form, nest=nest), form["capacities_ml"]
+    if (by_hand := run_form(form)).code != 0:
         assert got == by_hand, (got, form, nest)
         return "can't be made"
     for clay in form["clays"]:
@@ -94,14 +85,14 @@ def check(form, nest):
             else:
                 sizes = f": {in_words(found)}" if found else ""
                 error = f"wetsize: Bowl: found only {len(found)} of {nest[side]} {side}{sizes}\n"
-                assert got == Run(1, "", error, False), (got.error, error, form, nest)
+                assert got == Run(1, "", error, None), (got.error, error, form, nest)
                 return f"too few {side}"
             found.append(capacity)
             chosen.append(capacity)
 
     line = f"Found to nest: {in_words(chosen[len(listed):])}."
-    by_hand = run(form, capacities_ml=chosen)
-    assert got.cards == re.sub("(A nesting set.*)", rf"\1\n{line}", by_hand.cards), (line, form, nest)
+    by_hand = run_form(form, capacities_ml=chosen)
+    assert got.printed == re.sub("(A nesting set.*)", rf"\1\n{line}", by_hand.printed), (line, form, nest)
     assert got.page == re.sub("(A nesting set.*?</p>)", rf"\1<p>{line}</p>", by_hand.page), (form, nest)
     return "found"
 

@@ -5,16 +5,12 @@ Many of the forms have a well that's all but upright, where a hundredth of a mil
 width moves it by several millimeters. So this measures to the saved lines themselves.
 """
 import collections
-import json
-import os
-import pathlib
 import random
 import re
-import subprocess
 
 from shared.geometry import distance_to, last_where, resized
 from shared.page import read_templates
-from shared.program import print_page
+from shared.program import make, run
 from shared.studios import drawn_clay
 
 # The program's fired heights are whole microns. A stack's top is rounded up to a slice.
@@ -43,12 +39,11 @@ def resting_height(foot_radius, inside, glaze):
 
 def refusal(form, clay, limit):
     nest = {"inside": 1, "step_ml": 1000, "above_rim_mm": round(limit, 3)}
-    pathlib.Path("studio.json").write_text(json.dumps({"clays": [clay], "forms": [form | {"nest": nest}]}))
-    return subprocess.run([os.environ["PROGRAM"], "studio.json"], capture_output=True, encoding="utf-8").stderr
+    return run({"clays": [clay], "forms": [form | {"nest": nest}]}).error
 
 
 def check_set(form, clay):
-    page, printed = print_page({"clays": [clay], "forms": [form]})
+    page, printed = make({"clays": [clay], "forms": [form]})
     templates, glaze = read_templates(page), form["glaze_mm"]
     numbers = range(1, len(form["capacities_ml"]) + 1)
     insides = [resized(templates[f"No. {n}, wet inside"], clay, "wet", "fired") for n in numbers]

@@ -6,11 +6,10 @@ The pieces are drawn from a fixed seed, in every kind, with rims that turn in, s
 import collections
 import random
 import re
-import subprocess
 
 from shared.geometry import Glazed, resized
 from shared.page import read_cards, read_templates
-from shared.program import print_page
+from shared.program import run
 from shared.studios import drawn_clay
 
 THIN_LIP = r"Thin lip: fired, its outer (\d+) mm is under half as thick as the wall\."
@@ -59,11 +58,10 @@ def check_lid(form, warnings, card, inside):
 
 
 def check_form(form, clay):
-    try:
-        page, printed = print_page({"clays": [clay], "forms": [form]})
-    except subprocess.CalledProcessError as refusal:
+    code, printed, error, page = run({"clays": [clay], "forms": [form]})
+    if code != 0:
         # Some of these jars can't take a lid. The counts at the end show that enough can.
-        assert refusal.returncode == 1 and form["kind"] == "jar"
+        assert form["kind"] == "jar", error
         return
 
     templates, warnings = read_templates(page), read_warnings(page, printed)
