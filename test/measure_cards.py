@@ -5,13 +5,12 @@ The pots are drawn from a fixed seed, and any of their marks may be the widest o
 """
 import collections
 import itertools
-import random
 
 from shared.geometry import resized, widest
 from shared.page import read_cards, read_templates
 from shared.program import make
 from shared.rows import check_piece_rows, clay_around
-from shared.studios import drawn_clay
+from shared.studios import check_drawn
 
 checked = collections.Counter()
 
@@ -44,13 +43,7 @@ def drawn_form(draw):
     return form | {"foot_mm": draw.choice([0, 0.4, 5, 15])}
 
 
-draw = random.Random(1)
-for _ in range(400):
-    form, clay = drawn_form(draw), drawn_clay(draw)
-    try:
-        check_form(form, clay)
-    except AssertionError as failure:
-        raise AssertionError(f"{form} in {clay}") from failure
+check_drawn(check_form, [drawn_form] * 400)
 
 cases = ["belly is widest", "rim is wider", "base is wider", "narrowed hollow", "plain ring"]
 assert all(checked[case] >= 10 for case in cases), checked

@@ -9,6 +9,7 @@ import itertools
 from shared.page import read_templates
 from shared.program import make
 from shared.stacking import stand
+from shared.studios import outline_of
 
 OUTLINES = {
     "round": ("smooth", [(0, 60), (10, 104), (35, 142), (70, 160)]),
@@ -71,8 +72,7 @@ def turning_points(form, gap):
 
 
 for (name, (lines, marks)), (foot, glaze, gap) in itertools.product(OUTLINES.items(), FINISHES):
-    outline = [{"height": height, "diameter": diameter} for height, diameter in marks]
-    form = {"name": name, "kind": "bowl", "clays": ["Clay"], "outline": outline, "lines": lines}
+    form = {"name": name, "kind": "bowl", "clays": ["Clay"], "outline": outline_of(marks), "lines": lines}
     form |= {"wall_mm": 3, "glaze_mm": glaze} | ({"foot_mm": foot} if foot else {})
     for small_ml in [200, *turning_points(form, gap), LARGE_ML - 1]:
         check_pair(form, gap, small_ml)

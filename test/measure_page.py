@@ -14,7 +14,7 @@ from shared.page import read_cards, read_templates
 from shared.program import make
 from shared.rows import at_each_stage, check_piece_rows, check_rows
 from shared.stacking import stand
-from shared.studios import example
+from shared.studios import example, outline_of
 
 DEFAULT_LID = {"play_mm": 0.5, "flange_mm": 6, "overhang_mm": 2, "rise_mm": 8}
 checked = collections.Counter()
@@ -178,10 +178,7 @@ def angular_studio():
     }
     common = {"kind": "cup", "clays": ["Icheon"], "capacities_ml": [500, 5000], "lines": "straight"}
     common |= {"wall_mm": 4, "floor_mm": 8, "foot_mm": 4, "glaze_mm": 1}
-    forms = [
-        {"name": name, "outline": [{"height": height, "diameter": width} for height, width in marks], **common}
-        for name, marks in outlines.items()
-    ]
+    forms = [{"name": name, "outline": outline_of(marks), **common} for name, marks in outlines.items()]
     return example() | {"tolerance_percent": 0.01, "forms": forms}
 
 

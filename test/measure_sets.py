@@ -11,7 +11,7 @@ from shared.geometry import Glazed, resized
 from shared.page import read_templates
 from shared.program import Run, run
 from shared.stacking import seat_of
-from shared.studios import example
+from shared.studios import example, outline_of
 
 OUTLINES = [
     [(0, 60), (10, 104), (35, 142), (70, 160)],
@@ -106,7 +106,7 @@ def drawn_order(draw):
     largest = draw.choice([draw.randint(2000, 15_000) / 10] * 7 + [9500])
     form = {"name": "Bowl", "kind": "bowl", "clays": draw.sample([*CLAYS], draw.randint(1, 2))}
     form["capacities_ml"] = [round(largest * draw.uniform(0.4, 0.95), 1), largest][draw.choice([0, 1, 1]) :]
-    form["outline"] = [{"height": height, "diameter": diameter} for height, diameter in marks]
+    form["outline"] = outline_of(marks)
     form |= {"wall_mm": draw.randint(20, 50) / 10, "glaze_mm": draw.choice([0, 0.8]), "foot_mm": draw.choice([0, 3, 6])}
     inside = draw.randint(0, 3)
     nest = {"inside": inside, "outside": draw.randint(0 if inside else 1, 2)}

@@ -5,13 +5,12 @@ Many of the forms have a well that's all but upright, where a hundredth of a mil
 width moves it by several millimeters. So this measures to the saved lines themselves.
 """
 import collections
-import random
 import re
 
 from shared.geometry import distance_to, last_where, resized
 from shared.page import read_templates
 from shared.program import make, run
-from shared.studios import drawn_clay
+from shared.studios import check_drawn, outline_of
 
 # The program's fired heights are whole microns. A stack's top is rounded up to a slice.
 SLACK = 0.003
@@ -84,7 +83,7 @@ def drawn_set(draw):
     base, wall, glaze = draw.randint(45, 60), draw.randint(3, 4), draw.choice([0, 0.8])
     marks = [(0, base), (16, base + draw.choice([0, 0, 0.3, 1, 20])), (60, draw.randint(150, 190))]
     form = {"name": "Bowl", "kind": "bowl", "clays": ["Clay"], "wall_mm": wall, "glaze_mm": glaze}
-    form["outline"] = [{"height": height, "diameter": diameter} for height, diameter in marks]
+    form["outline"] = outline_of(marks)
     form |= {"lines": draw.choice(["smooth", "straight"]), "foot_mm": draw.choice([15, 20, 25, 30])}
 
     # Each foot is about as wide as the glazed floor of the bowl before it.
@@ -94,13 +93,7 @@ def drawn_set(draw):
     return form | {"capacities_ml": capacities}
 
 
-draw = random.Random(1)
-for _ in range(400):
-    form, clay = drawn_set(draw), drawn_clay(draw)
-    try:
-        check_set(form, clay)
-    except AssertionError as failure:
-        raise AssertionError(f"{form} in {clay}") from failure
+check_drawn(check_set, [drawn_set] * 400)
 
 cases = ["on the floor", "on the wall", "wedged in a well", "perched", "limits on rims"]
 assert all(checked[case] >= 10 for case in cases), checked

@@ -4,13 +4,12 @@
 The pieces are drawn from a fixed seed, in every kind, with rims that turn in, stand up or lie flat.
 """
 import collections
-import random
 import re
 
 from shared.geometry import Glazed, resized
 from shared.page import read_cards, read_templates
 from shared.program import run
-from shared.studios import drawn_clay
+from shared.studios import check_drawn, outline_of
 
 THIN_LIP = r"Thin lip: fired, its outer (\d+) mm is under half as thick as the wall\."
 LOOSE_LID = r"Loose lid: fired, it can shift (\d+) mm from side to side\."
@@ -72,7 +71,7 @@ def check_form(form, clay):
 
 
 def form_of(draw, kind, marks, **fields):
-    outline = [{"height": height, "diameter": diameter} for height, diameter in marks]
+    outline = outline_of(marks)
     form = {"name": "Drawn", "kind": kind, "clays": ["Clay"], "outline": outline, "glaze_mm": draw.randint(0, 15) / 10}
     if kind == "jar":
         ranges = {"play_mm": (1, 20), "flange_mm": (10, 120), "overhang_mm": (0, 80)}
@@ -96,13 +95,7 @@ def slab_form(draw):
     return form_of(draw, "bowl", marks, **fields)
 
 
-draw = random.Random(1)
-for drawn_form in [lipped_form] * 400 + [slab_form] * 40:
-    form, clay = drawn_form(draw), drawn_clay(draw)
-    try:
-        check_form(form, clay)
-    except AssertionError as failure:
-        raise AssertionError(f"{form} in {clay}") from failure
+check_drawn(check_form, [lipped_form] * 400 + [slab_form] * 40)
 
 cases = [(kind, lip) for kind in KINDS for lip in ("thin", "sound")]
 cases += ["thin, and shallower than half its wall", "loose", "snug"]
