@@ -7,10 +7,10 @@ import collections
 import random
 import re
 
-from shared.geometry import Glazed, resized
+from shared.geometry import resized
 from shared.page import read_templates
 from shared.program import Run, run
-from shared.stacking import seat_of
+from shared.stacking import resting_height
 from shared.studios import example, outline_of
 
 OUTLINES = [
@@ -39,9 +39,9 @@ def highest_rise(form, clay, page, count, slack):
     outsides = [resized(templates[f"No. {n + 1}, trimming"], clay, "trimming", "fired") for n in range(count)]
     rises = []
     for n, (large, small) in enumerate(zip(outsides, outsides[1:])):
-        hollow = Glazed(resized(templates[f"No. {n + 1}, wet inside"], clay, "wet", "fired"), glaze, -1)
-        floor = large[-1][1] - hollow.top
-        rises.append(floor + seat_of(small[0][0] - slack, hollow) - slack + small[-1][1] - large[-1][1])
+        inside = resized(templates[f"No. {n + 1}, wet inside"], clay, "wet", "fired")
+        floor = large[-1][1] - inside[-1][1]
+        rises.append(floor + resting_height(small[0][0] - slack, inside, glaze) - slack + small[-1][1] - large[-1][1])
     return max(rises)
 
 

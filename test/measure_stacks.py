@@ -7,33 +7,16 @@ width moves it by several millimeters. So this measures to the saved lines thems
 import collections
 import re
 
-from shared.geometry import distance_to, last_where, resized
+from shared.geometry import resized
 from shared.page import read_templates
 from shared.program import make, run
+from shared.stacking import resting_height
 from shared.studios import check_drawn, outline_of
 
 # The program's fired heights are whole microns. A stack's top is rounded up to a slice.
 SLACK = 0.003
 SLICE = 0.02
 checked = collections.Counter()
-
-
-def resting_height(foot_radius, inside, glaze):
-    """Returns the height, above the bare floor, of the highest glaze that's under a foot."""
-
-    def is_stopped_above(level):
-        # Two straight lines are closest at an end of one of them, unless they cross.
-        points = [(radius, height) for radius, height in inside if height >= level]
-        crossings = [
-            u + (x - u) * (level - v) / (y - v) for (u, v), (x, y) in zip(inside, inside[1:]) if v < level < y
-        ]
-        return (
-            any(radius - glaze < foot_radius for radius in [*crossings, *(radius for radius, _ in points)])
-            or distance_to(inside, foot_radius, level) < glaze
-            or any(radius < foot_radius and level - height < glaze for radius, height in inside)
-        )
-
-    return last_where(is_stopped_above, glaze, inside[-1][1] + glaze)
 
 
 def refusal(form, clay, limit):
