@@ -1,35 +1,81 @@
 # wetsize
 
-Works back from a finished pot's outline and capacity to its wet and trimming sizes. For each cup,
-bowl, jar and lid, it gives a measuring card, the weight of clay, and full-size templates to print.
+wetsize is a command for potters whose cups, bowls and jars have to come out of the kiln at a given
+size. You describe each finished pot and say how much your clay shrinks, and it works back to the
+sizes to throw and trim. For each piece and lid, it gives you a measuring card, the weight of clay,
+and full-size templates to print.
 
-    stet build -o tmp/wetsize
-    tmp/wetsize examples/studio.json                       # prints the cards
-    tmp/wetsize examples/studio.json --out tmp/page.html   # and saves the page to print
+## Making a cup
+You describe your clays and forms in a studio's file. This one, [examples/cup.json](examples/cup.json),
+asks for a cup that holds 200 ml:
 
+```json
+{
+  "clays": [
+    { "name": "Icheon", "shrinkage": { "trimming_percent": 4.5, "fired_percent": 12 } }
+  ],
+  "forms": [
+    {
+      "name": "Cup",
+      "kind": "cup",
+      "clays": ["Icheon"],
+      "capacities_ml": [200],
+      "outline": [{ "height": 0, "diameter": 50 }, { "height": 70, "diameter": 80 }],
+      "wall_mm": 4,
+      "glaze_mm": 0.8,
+      "foot_mm": 5
+    }
+  ]
+}
+```
+
+From the top of this project, build the program and give it the file:
+
+```sh
+stet build -o tmp/wetsize
+tmp/wetsize examples/cup.json --out tmp/page.html
+```
+
+The second command prints the cup's card:
+
+```text
+== Cup in Icheon ==
+
+No. 1: Cup, 200 ml, in Icheon
+  Weigh out 265 g of clay.
+  Fired and glazed, it holds 200 ml to the brim.
+  Millimeters           Wet  Trimming  Fired
+  Gauge: mouth, inside   87        83     77
+  Gauge: depth, inside   80        76     70
+  Rim, outside           96        92     85
+  Whole height           90        86     79
+  Wall                    5         4      4
+  Floor                   5         4      4
+  Floor and foot         10        10      9
+  Foot, height            6         5      5
+  Foot, outside          60        57     53
+  Foot, inside           51        48     45
+```
+
+Throw the cup to the first column, and trim it to the second when it's leather-hard. The third is
+what it measures once it's fired. Widths are diameters, and every length is of the bare clay.
+
+With `--out`, the program also saves a page that has the cards and the templates. Each piece has a rib
+for its wet inside and a template for trimming its outside, and a jar also has one for its wet outside.
 Open the page in a browser, and print it at 100% on A4 or Letter. Its grid has 10 mm squares, so a
 ruler shows whether the printer kept the size. A large template comes in overlapping parts.
 
-    No. 5: Temple bowl (발우), 900 ml, in Gangjin
-      Weigh out 630 g of clay.
-      Fired and glazed, it holds 900 ml to the brim.
-      Millimeters           Wet  Trimming  Fired
-      Gauge: mouth, inside  181       171    156
-      Gauge: depth, inside   79        74     67
-      Rim, outside          190       180    164
-      ...
-
-Widths are diameters, and every length is of the bare clay. Each piece has a rib for its wet inside
-and a template for trimming its outside. A jar also has one for its wet outside. A set of bowls is
-told whether it nests, and if not, why. The program can also [find the bowls that
+A form can have several capacities and clays, and gives a set in each clay. Every jar gets a lid. A
+set of bowls is told whether it nests, and if not, why. The program can also [find the bowls that
 nest](#finding-bowls-that-nest).
 
-It exits with 1 for a mistake in the studio's file, a piece that can't be made or a nesting set that
-can't be found, and then writes nothing. It exits with 2 for a wrong option, or a file that can't be
-read or saved.
+The program exits with 1 for a mistake in the studio's file, a piece that can't be made or a nesting
+set that can't be found, and then writes nothing. It exits with 2 for a wrong option, or a file that
+can't be read or saved. It refuses to save the page over the studio's file.
 
 ## The studio's file
-Start from [examples/studio.json](examples/studio.json). A field with no default is required.
+[examples/studio.json](examples/studio.json) is a fuller example, with tea cups, temple bowls and
+honey jars. A field with no default is required.
 
 | In the file | Default | Meaning |
 |-|-|-|
@@ -71,7 +117,7 @@ piece, or with little `waste_percent`.
 
 ## Finding bowls that nest
 List the sizes that you know, and say how many more you want. With this in place of its capacities,
-the example's temple bowl becomes a set of four:
+the fuller example's temple bowl becomes a set of four:
 
     "capacities_ml": [510],
     "nest": {"inside": 1, "outside": 2, "step_ml": 25},
@@ -121,7 +167,7 @@ the neck,** as with `"lid": {"flange_mm": 10}`. A set's largest jar needs the lo
 ## Limits
 - **Capacity is measured to the bare rim,** inside the glaze and with the lid off, since celadon draws
   back from a rim. A glaze that stays on the rim raises the brim, and a shallow pot can then hold more
-  than the tolerance allows: about 2.6% more in the example's 250 ml bowl. Nesting still counts glaze
+  than the tolerance allows: about 2.6% more in the 250 ml temple bowl. Nesting still counts glaze
   on the rim, so it asks for room that a bare rim doesn't need.
 - **A pointed base or a stem is refused until you thicken its floor.** It isn't left solid for you.
   Raise `floor_mm` to a height at which there's room inside the wall and glaze. Every piece of the

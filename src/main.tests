@@ -7,12 +7,23 @@ import ./command/studios {
 }
 
 const example: Str = embed "../examples/studio.json"
+const small_example: Str = embed "../examples/cup.json"
+const readme: Str = embed "../README.md"
 
 // Plays a scene on a machine that has this file as studio.json.
 pub fn with_studio(file: StudioFile, scene: fn()) { with_studio_text(file.text(), scene) }
 
 fn with_studio_text(text: Str, scene: fn()) {
   scenarios.run(main, autostart: false, files: [("studio.json", text)], scene)
+}
+
+test "README.md shows its example's whole file, and all that it prints" with scenarios {
+  with_studio_text(small_example, () => {
+    ran = run_command("studio.json --out page.html")
+    expect ran.exit_code == 0 and ran.stderr.is_empty()
+    expect readme.contains("```json\n{small_example}```")
+    expect readme.contains("```text\n{ran.stdout}```")
+  })
 }
 
 test "each form makes a set in each of its clays, from the largest piece down" with scenarios {
