@@ -182,75 +182,43 @@ the neck,** as with `"lid": {"flange_mm": 10}`. A set's largest jar needs the lo
 - **A nested foot gets no gap.** Rims and the stack's height are measured where the templates have each
   foot come to rest. In an upright well, a foot that's trimmed a hair wider wedges much higher.
 
-## What's proved, checked and tested
-**Proved**
-- A length that's worked back to its wet or trimming size shrinks to that length again.
-- The cards and the page are made from the studio that was read, with its own waste and scale. Each
-  set has one piece for each listed or found capacity, all in the set's clay.
-- Every piece's rib has a wet mouth and depth in whole millimeters. A lid's rib needn't.
-- Every jar has a lid in its own clay, and nothing else has one. Whether it's made to the card's wet,
-  trimming or fired figure, the flange leaves room in that jar for both glazes and the play, and the
-  cover overhangs the rim and can't fall through. The lid's trimming template has the card's trimming
-  figures for both. Hollowing the lid is only tested.
-- A card warns of a thin lip or a loose lid exactly when [its rule](#warnings-on-a-card) says to. The
-  figures in the warnings are only tested, and so is the lip of a body under half a wall deep.
-- Bowls are called "A nesting set" only if, above its foot, each keeps your gap from every larger one,
-  where it stands and on its way in. They're only turned down for a fault that they have. This is
-  proved of bowls cut into thin slices, which leave out no height. Measuring the slices, and the floor
-  and foot that decide where a bowl stands, is only tested, and so is the stack's height.
-- Every set of a form with `nest` is called a nesting set, and has no rim higher than you allowed.
-  Working out where each bowl comes to rest, from which its rim is measured, is only tested.
-- Such a set has the listed bowls, and as many more on each side as you asked for. Each found bowl is
-  sized just as a listed one is, and is a whole number of steps. It's the closest that fits together
-  with those before it, **of the bowls that the program doesn't refuse to make.** That its card and
-  templates match a listed bowl's is only tested.
-- A card has no rows for a belly unless its outline narrows somewhere. That a pot with a belly gets
-  them is only tested.
-- A large template's sheet is divided into parts that overlap and leave no gap. That the sheet holds
-  the whole template is only tested.
-- The weight on a card is a whole number of the scale's steps, and is never less than the piece's or
-  lid's own clay. It's the nearest step to the weight with waste, a half going up, or if that's too
-  little, the lowest step that's enough. Working out those two weights, from the templates and your
-  density and waste, is only tested, apart from rounding each up to a gram.
+## What's proved and what's only tested
+A rule that's **proved** holds whenever the program gives an answer, whatever the studio. For one
+that's **checked**, the program measures its own work on every run and refuses what fails, and it's
+proved that no piece misses the check. One that's **tested** has only been tried on examples and on
+pots drawn at random.
 
-The proofs leave out these jobs, which are only tested:
-- Reading your file, and giving each set the clay that its form names.
-- Drawing a pot from its outline, and shrinking a whole template by the right figures for width and
-  height. The rules on lids, lips and nesting are proved of the fired shapes that this gives.
-- Deciding that a piece or a lid can't be made, and saying why.
-- The lengths on a card, apart from a lid's flange and cover.
-- Laying out the cards and the page, with the "Found to nest" line, and drawing the templates.
+The proofs start from the shapes that the program draws. Reading your file, finding each form's clay,
+drawing and shrinking whole templates, and laying out the cards and the page are only tested. The
+last column has whatever else a rule relies on.
 
-**Checked on every run**
-- Each piece's template, shrunk and glazed, holds that piece's capacity within the studio's
-  tolerance, or the run is refused. It's proved that no piece misses this check. The volume that the
-  check works out is only tested: to 0.1% on usual pots, and to 0.01% on some sharply angled ones.
-- No piece has a glazed neck under 1 mm wide, or the run is refused. It's proved that no piece misses
-  this check. Drawing the glaze that it measures is only tested.
-- Each lid still covers its jar's mouth when it's pushed sideways as far as it goes, or the run is
-  refused. It's proved that no lid misses this check. Its bore has to be at least 1 mm wide, too.
-
-**Only tested**
-- Usual pots and lids aren't refused, nor are stems and points under a floor that's thick enough. A
-  pot that's refused is given a reason that's true at the size that you asked for.
-- Lids are snug in an upright neck. They're looser in a mouth that flares.
-- Pots keep their proportions, to a millimeter of depth. On a flat dish that's several percent.
-- The two templates of a pot or a lid leave its wall between them, to a tenth of a millimeter on
-  usual pots and a few tenths on very flat ones. A flared lip tapers to an edge at the rim.
-- Cards agree with their templates, in whole millimeters, and their weights are enough. "Belly,
-  outside" is the belly's own width, even where the rim or the base is wider.
-- "Foot, inside" leaves a wall of clay in every direction, to 0.1 mm before the card's rounding. So
-  it's narrower under a pedestal, and a card has no such row if the foot has to stay solid.
-- The scale's step changes nothing but the weights, in the terminal and on the page.
-- Templates are full size, and their parts have the whole shape.
-- test/measure_page.py measures the saved page with arithmetic of its own: every row of every card,
-  every template, and the capacities, weights and lids. test/measure_nesting.py measures pairs of
-  bowls there, on either side of where they start to nest, for seven outlines, with and without feet.
-  test/measure_cards.py measures every row for drawn outlines that go in and out at will.
-  test/measure_warnings.py measures drawn rims and lids there, and checks each warning and its figure.
-  test/measure_stacks.py lowers drawn bowls into each other there, often into an upright well, and
-  checks their rims, how far in they go and the stack's height.
-  test/measure_sets.py finds drawn sets by listing capacities run after run, measures their rims
-  there, and checks that `nest` gives the same cards and page, or is refused where that fails.
+| Rule | How sure | What's only tested |
+|-|-|-|
+| **Pots** | | |
+| Shrunk and glazed, a template holds its capacity within your tolerance. | Checked | Working out the volume, to 0.1% on usual pots and 0.01% on some sharply angled ones |
+| No glazed neck is under 1 mm wide. | Checked | Drawing the glaze |
+| A length that's worked back to its wet or trimming size shrinks to that length again. | Proved | |
+| A piece's rib has a wet mouth and depth in whole millimeters. A lid's needn't. | Proved | |
+| Each set has one piece for each listed or found capacity, in the set's clay. | Proved | |
+| Pots keep their proportions to a millimeter of depth, and pots and lids keep their walls to 0.1 mm, or a few tenths if they're very flat. | Tested | All of it |
+| Usual pots and lids are made, as are stems and points under a floor that's thick enough. A refusal gives a true reason. | Tested | All of it |
+| **Lids** | | |
+| Every jar has a lid in its own clay, and nothing else has one. | Proved | |
+| Made to any column of its card, the flange leaves room for both glazes and the play, and the cover overhangs the rim and can't fall through. The trimming template has the card's figures for both. | Proved | Hollowing the lid, and that it's snug in an upright neck |
+| A lid that's pushed sideways still covers the mouth, and its bore is at least 1 mm wide. | Checked | |
+| **Nesting** | | |
+| In "A nesting set", each bowl above its foot keeps your gap from every larger one, in place and on its way in. This is judged in thin slices, which leave out no height. A set is only turned down if its slices come too close, or a bowl doesn't go halfway in. | Proved | Measuring the slices, the floor and the foot, where each bowl rests, and the stack's height |
+| A form with `nest` gives only nesting sets, with no rim higher than you allowed. | Proved | Where each bowl rests |
+| Such a set has the listed bowls and as many more as you asked for. Each found bowl is sized as a listed one is, and is the closest whole number of steps that fits, of those that the program will make. | Proved | That its card and templates match a listed bowl's |
+| **Cards and templates** | | |
+| The cards and the page are made from the studio that was read, with its own waste and scale. | Proved | |
+| A weight goes to the scale's steps as [Weights](#weights) says, and is never less than the piece's or lid's own clay. | Proved | Working out the clay's weight, and that the step changes nothing else |
+| A card warns of a thin lip or a loose lid exactly when [its rule](#warnings-on-a-card) says to. | Proved | The warning's figure, and the lip of a body under half a wall deep |
+| A card has no belly rows unless its outline narrows. | Proved | That a pot with a belly gets them |
+| A card's lengths agree with its templates, and "Foot, inside" leaves a wall of clay, to 0.1 mm before rounding. | Tested | All of it |
+| A large template's sheet is divided into parts that overlap and leave no gap. | Proved | That the sheet holds the whole template, at full size |
 
 The page's layout hasn't been tried in a browser or on a printer, so measure the grid before you cut.
+
+To run the proofs and the tests, use `stet prove --thorough` and `stet test --thorough --scripts`.
+[NOTES.md](NOTES.md) has the rules that a change has to keep.
